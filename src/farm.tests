@@ -1,0 +1,27 @@
+fn drawn(seed: Int) -> Farm {
+  var rng = random.new(seed)
+  Farm.draw(edit rng)
+}
+
+test "a farm has every place and every hen, with Maureen last" (seed: Int) {
+  farm = drawn(seed)
+  expect Place.all.all(place => farm.place(farm.square(place)) == place)
+  expect farm.place(grid.middle) == :yard
+  expect farm.pecking_order.size == 5 and Hen.all.all(hen => farm.pecking_order.has(hen))
+  expect farm.pecking_order.last() == :maureen
+}
+
+test "the astronomer starts at the barn, which Maureen never visits" (seed: Int) {
+  farm = drawn(seed)
+  barn = farm.square(:barn)
+  expect farm.round(:astronomer)[0] == barn
+  expect not farm.round(:maureen).has(barn)
+  expect grid.distance(farm.ladder, barn) >= 2
+}
+
+test "a seed repeats its farm, and another seed gives another" {
+  expect drawn(1) == drawn(1)
+  expect drawn(1) != drawn(2)
+}
+
+expect is_round([0, 1]) and not is_round([0]) and not is_round([0, 1, 2]) and not is_round([2, 3])
