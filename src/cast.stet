@@ -22,6 +22,7 @@ pub table Creature | title: Str    | nose: Int? {
 }
 
 pub const creature_count = 8
+pub const rivals: List<Creature> = [:augusta, :denise, :prudence, :philippa]
 
 pub table Hen.creature(self) -> Creature {
   :maureen  => :maureen

@@ -1,7 +1,4 @@
-fn drawn(seed: Int) -> Farm {
-  var rng = random.new(seed)
-  Farm.draw(edit rng)
-}
+import ./fixtures { drawn }
 
 test "a farm has every place and every hen, with Maureen last" (seed: Int) {
   farm = drawn(seed)
