@@ -1,0 +1,154 @@
+// A game in progress: the clock, what the player can do in a turn, and how it comes out.
+import ./cast { Creature }
+import ./farm { Farm }
+import ./grid { Direction, Square }
+import ./roost { Berth, Offer, Sleeper }
+import ./yard { Event, Yard }
+
+// A turn is five minutes, and the first begins at nine.
+pub const minutes_per_turn = 5
+pub const first_minute = 9 * 60
+pub const eclipse_turn = 30
+pub const handfuls_at_first = 6
+
+pub type Turn = Int where 0 <= it <= eclipse_turn
+pub type Handfuls = Int where 0 <= it <= handfuls_at_first
+
+pub fn clock(turn: Turn) -> Text {
+  minute = first_minute + turn * minutes_per_turn
+  "{minute / 60}:{(minute % 60).zero_pad(2)}"
+}
+
+// Each of these takes one turn.
+pub type Action =
+  | wait
+  | walk(Direction)
+  | strew(Direction)  // walk, and drop a handful on arrival
+  | scatter
+  | take_ladder
+  | drop_ladder
+  | raise_ladder
+  | persuade(Square)
+
+pub type Refusal =
+  | too_late
+  | fence
+  | no_corn
+  | ladder_elsewhere
+  | ladder_in_hand
+  | ladder_not_in_hand
+  | ladder_already_up
+  | out_of_earshot
+
+pub type Morning {
+  pub readonly turn: Turn,
+  pub readonly you: Square,
+  pub readonly handfuls: Handfuls,
+  pub readonly yard: Yard,
+}
+
+pub fn Morning.new(farm: Farm) -> Morning {
+  claim result.turn == 0
+
+  Morning { turn: 0, you: grid.middle, handfuls: handfuls_at_first, yard: Yard.new(farm) }
+}
+
+pub fn Morning.is_over(self) -> Bool { @turn == eclipse_turn }
+
+pub fn Morning.sees(self, square: Square) -> Bool { grid.is_in_sight(@you, square) }
+
+// Where the ladder is, even if it's being carried.
+pub fn Morning.ladder_square(self) -> Square {
+  match @yard.ladder {
+    :lying(square) | :standing(square) => square
+    :carried => @you
+  }
+}
+
+pub fn Morning.refusal(self, action: Action) -> Refusal? {
+  if @is_over() { return :too_late }
+  match action {
+    :walk(way) | :strew(way) if grid.neighbor(@you, way) is none => :fence
+    :strew(_) | :scatter if @handfuls == 0 => :no_corn
+    :take_ladder | :raise_ladder if @ladder_square() != @you => :ladder_elsewhere
+    :take_ladder if @yard.ladder == :carried => :ladder_in_hand
+    :drop_ladder if @yard.ladder != :carried => :ladder_not_in_hand
+    :raise_ladder if @yard.ladder == :standing(@you) => :ladder_already_up
+    :persuade(_) if not @sees(@yard.at(:astronomer)) => :out_of_earshot
+    else => none
+  }
+}
+
+// Plays one turn: first the player, and then every creature.
+pub fn Morning.act(edit self, farm: Farm, action: Action) -> List<Event> {
+  // Nothing hurries the eclipse or puts it off, and a refusal costs nothing.
+  claim if succeeds { @turn == old @turn + 1 } else { identical(self, old self) }
+  claim if old @turn == 30 { fails } else if action == :wait { succeeds }
+
+  // Wherever the player is, every creature follows its habits in the yard as the action left it.
+  claim if succeeds {
+    every who: Creature {
+      @yard.at(who) == (old self).after(action).yard.next_square(farm, who)
+    }
+  }
+
+  if @refusal(action) is some(reason) { fail reason }
+  self = @after(action)
+  @turn += 1
+  @yard.tick(farm)
+}
+
+// The player's half of a turn, for an action that isn't refused.
+fn Morning.after(self, action: Action) -> Morning {
+  // The player never moves a creature by hand.
+  claim result.yard.walkers == @yard.walkers
+
+  var next = self
+  if action is :walk(way) | :strew(way) {
+    next.you = grid.neighbor(@you, way) else panic("walking into the fence is refused")
+  }
+
+  match action {
+    :wait | :walk(_) => {}
+    :strew(_) | :scatter => {
+      next.handfuls -= 1
+      next.yard.corn[next.you] = true
+    }
+    :take_ladder => next.yard.ladder = :carried
+    :drop_ladder => next.yard.ladder = :lying(@you)
+    :raise_ladder => next.yard.ladder = :standing(@you)
+    :persuade(square) => next.yard.post = square
+  }
+
+  next
+}
+
+// Every perch in the yard as it stands. Any hen can walk up the astronomer to his hat.
+pub fn offers(farm: Farm, yard: Yard) -> List<Offer> {
+  var found: List<Offer> = [Offer { perch: :hat, at: yard.at(:astronomer), has_ramp: true }]
+  for at in 0..grid.square_count {
+    found.push(Offer { perch: farm.place(at).perch, at, has_ramp: yard.ladder == :standing(at) })
+  }
+
+  found
+}
+
+// Where the hens would sleep if the light went now, in the old order.
+pub fn berths(farm: Farm, yard: Yard) -> List<Berth> {
+  perches = offers(farm, yard)
+  sleepers = farm.pecking_order.map(hen => Sleeper { hen, at: yard.at(hen.creature()) })
+  beds = roost.settle(sleepers, perches)
+  List.filled_by(sleepers.size, i => Berth {
+    hen: sleepers[i].hen,
+    perch: beds[i].map(bed => perches[bed].perch),
+  })
+}
+
+// Who would be in charge if the light went now, and where she would wake.
+pub fn ruler(farm: Farm, yard: Yard) -> Berth {
+  // Nobody sleeps higher than she does.
+  claim berths(farm, yard).has(result)
+  claim every other in berths(farm, yard) { other.feet() <= result.feet() }
+
+  roost.new_order(berths(farm, yard)).first() else panic("a farm has hens")
+}
