@@ -43,15 +43,15 @@ pub fn step_toward(from: Square, to: Square) -> Square {
   neighbor(from, direction) else panic("a heading never leads into the fence")
 }
 
-// The squares that a walk enters, ending with `to`.
-pub fn route(from: Square, to: Square) -> List<Square> {
-  var squares = List<Square>(), at = from
-  while at != to {
+// The steps of a walk.
+pub fn route(from: Square, to: Square) -> List<Direction> {
+  var ways = List<Direction>(), at = from
+  while heading(at, to) is some(way) {
+    ways.push(way)
     at = step_toward(at, to)
-    squares.push(at)
   }
 
-  squares
+  ways
 }
 
 // From any square, you can see it and the ones next door.
@@ -59,4 +59,4 @@ pub fn is_in_sight(from: Square, other: Square) -> Bool { distance(from, other) 
 
 expect distance(0, 8) == 4 and distance(2, 3) == 3
 expect neighbor(2, :east) is none and neighbor(2, :south) == 5
-expect route(6, 2) == [7, 8, 5, 2] and route(4, 4).is_empty()
+expect route(6, 2) == [:east, :east, :north, :north] and route(4, 4).is_empty()

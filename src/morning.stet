@@ -39,6 +39,7 @@ pub type Refusal =
   | ladder_not_in_hand
   | ladder_already_up
   | out_of_earshot
+  | nothing_to_do
 
 pub type Morning {
   pub readonly turn: Turn,

@@ -1,0 +1,41 @@
+// What one typed command asks for, which may take several turns.
+import ./farm { Farm }
+import ./grid { Square }
+import ./morning { Action, Morning, Refusal, Turn }
+
+pub type Errand =
+  | once(Action)
+  | go(Square)
+  | lay_trail(Square)
+  | move_ladder(Square)
+  | wait_until(Turn)
+
+// The errand's actions, a turn each. An errand that can't be done is refused whole, so that nobody
+// is left holding half a trail. The eclipse may still cut it short.
+pub fn Errand.actions(self, now: Morning) -> List<Action> {
+  if now.is_over() { fail Refusal.too_late }
+  var actions = List<Action>()
+  match self {
+    :once(action) => actions.push(action)
+    :go(to) => for way in grid.route(now.you, to) { actions.push(:walk(way)) }
+    :lay_trail(to) => {
+      if grid.distance(now.you, to) > now.handfuls { fail Refusal.no_corn }
+      for way in grid.route(now.you, to) { actions.push(:strew(way)) }
+    }
+    :move_ladder(to) => if now.yard.ladder != :standing(to) {
+      if now.yard.ladder != :carried { actions.push(:take_ladder) }
+      for way in grid.route(now.you, to) { actions.push(:walk(way)) }
+      actions.push(:raise_ladder)
+    }
+    :wait_until(turn) => for _ in now.turn..turn { actions.push(:wait) }
+  }
+
+  first = actions.first() else fail Refusal.nothing_to_do
+  if now.refusal(first) is some(reason) { fail reason }
+  actions.truncate(morning.eclipse_turn - now.turn)
+  actions
+}
+
+pub fn Errand.run(self, farm: Farm, edit now: Morning) {
+  for action in @actions(now) { _ = now.act(farm, action) }
+}
