@@ -1,0 +1,205 @@
+// Reads a typed line. A line is understood whole or not at all, so a slip never costs a turn.
+import ./cast { Creature, Place }
+import ./grid { Direction }
+
+pub type Target = place(Place) | way(Direction) | here
+pub type Thing = creature(Creature) | place(Place) | ladder | corn | sky | yourself
+
+// What the player wants done in the farmyard, which takes time.
+pub type Order =
+  | go(Target)
+  | follow(Creature)
+  | take_ladder
+  | drop_ladder
+  | raise_ladder
+  | move_ladder(Target)
+  | scatter
+  | lay_trail(Target)
+  | persuade(Target)
+  | wait(minutes: Size)
+  | wait_until(minute_of_day: Size)
+  | wait_for_eclipse
+
+// A sentence that stops short, and gets a question back.
+pub type Gap = where_to_go | where_ladder | where_trail | where_to_stand
+
+pub type Command =
+  | order(Order)
+  | unfinished(Gap)
+  | examine(Thing)
+  | talk(Creature)
+  | handle(Creature)
+  | climb
+  | look
+  | map
+  | notes
+  | inventory
+  | rules
+  | help
+  | hint
+  | solution
+  | undo
+  | again
+  | new
+  | quit
+
+pub fn parse(line: Str) -> Command? {
+  owned = words(line)
+  said = owned.map(word => word[..])
+  if parse_order(said) is some(order) { return :order(order) }
+  match said {
+    ["go"] => :unfinished(:where_to_go)
+    ["move" | "put", "ladder"] => :unfinished(:where_ladder)
+    ["trail"] | ["scatter" | "put", "trail"] => :unfinished(:where_trail)
+    ["ask" | "move" | "talk", "astronomer", "stand" | "go" | "move"] => :unfinished(:where_to_stand)
+    ["ask" | "move", "astronomer"] => :unfinished(:where_to_stand)
+    ["look"] | ["time"] | ["look", "here"] => :look
+    ["look", "map"] | ["map"] | ["perches"] => :map
+    ["look", "notes"] | ["notes"] => :notes
+    ["look", word] => :examine(try thing(word))
+    ["talk" | "ask", word] | ["ask", word, "stand" | "go" | "move", ..] => :talk(try creature(word))
+    ["take" | "move" | "put" | "raise", word, ..] => :handle(try creature(word))
+    ["climb", ..] => :climb
+    ["inventory"] => :inventory
+    ["rules"] | ["help", "rules"] => :rules
+    ["help"] => :help
+    ["hint"] => :hint
+    ["solution"] => :solution
+    ["undo"] => :undo
+    ["again"] => :again
+    ["new"] | ["new", "game"] => :new
+    ["quit"] => :quit
+    else => none
+  }
+}
+
+fn parse_order(said: [Str]) -> Order? {
+  match said {
+    ["wait" | "follow"] => :wait(5)
+    ["wait", "sky"] | ["wait", "until", "sky"] => :wait_for_eclipse
+    ["wait", "until", time] => :wait_until(try minute_of_day(time))
+    ["wait", number] | ["wait", number, "minutes"] => :wait(try count(number))
+    ["wait", number, "turns"] => :wait(try Size.of((try count(number)) * 5))
+    ["take", "ladder"] | ["take", "up", "ladder"] | ["take", "ladder", "up"] => :take_ladder
+    ["drop", "ladder"] | ["put" | "take", "down", "ladder"] | ["put" | "take", "ladder", "down"] =>
+      :drop_ladder
+    ["raise" | "stand", "ladder"] | ["put" | "stand", "up", "ladder"] => :raise_ladder
+    ["put" | "stand", "ladder", "up"] => :raise_ladder
+    ["move" | "take" | "put" | "raise" | "stand", "ladder", to] => :move_ladder(try target(to))
+    ["put", "up", "ladder", to] | ["put", "ladder", "up", to] => :move_ladder(try target(to))
+    ["scatter"] | ["scatter" | "drop" | "put", "corn"] => :scatter
+    ["scatter" | "drop" | "put", "corn", "here"] | ["put", "corn", "down"] => :scatter
+    ["scatter" | "drop" | "put", "corn" | "trail", to] | ["trail", to] => :lay_trail(try target(to))
+    ["ask" | "move" | "talk", "astronomer", to] if target(to) is some(post) => :persuade(post)
+    ["ask" | "talk", "astronomer", "stand" | "go" | "move" | "wait", to] =>
+      :persuade(try target(to))
+    ["astronomer", "stand" | "go" | "move" | "wait", to] => :persuade(try target(to))
+    ["follow" | "go", who] if creature(who) is some(leader) => :follow(leader)
+    ["go" | "move", to] | [to] => :go(try target(to))
+    else => none
+  }
+}
+
+// The line's words in lower case, each in its usual form, without the ones that add nothing.
+fn words(line: Str) -> List<Text> {
+  var found = List<Text>()
+  for typed in line.lower_ascii().replace(",", " ").words() {
+    word = usual_form(if typed == "?" { typed } else { typed.trim_chars(punctuation) })
+    if word.is_empty() or is_filler(word) { continue }
+
+    // "A trail of corn" is one thing, and so are "Dr Pell" and "the pear tree".
+    if found.last() is some(last) {
+      if last == word and word is "astronomer" | "orchard" { continue }
+      if last == "trail" and word == "corn" { continue }
+      if last == "corn" and word == "trail" { _ = found.pop() }
+    }
+
+    found.push(word)
+  }
+
+  found
+}
+
+const punctuation = ascii_set(".!?\"'")
+
+table is_filler(word: Str) -> Bool {
+  "the" or "a" or "an" or "some" or "my" or "please" or "of" or "handful" or "around" => true
+  "to" or "in" or "into" or "at" or "on" or "onto" or "by" or "against" or "for" => true
+  "toward" or "towards" or "over" or "with" or "somewhere" or "else" or "elsewhere" => true
+  "top" or "milk" or "rowing" or "upturned" or "am" => true
+  else => false
+}
+
+fn usual_form(word: Str) -> Str {
+  match word {
+    "n" => "north"
+    "e" => "east"
+    "s" => "south"
+    "w" => "west"
+    "walk" | "run" | "enter" | "visit" => "go"
+    "l" | "x" | "examine" | "inspect" | "read" => "look"
+    "get" | "grab" | "pick" | "lift" | "catch" => "take"
+    "carry" | "drag" | "bring" | "push" | "shove" | "shoo" | "kick" | "pet" => "move"
+    "set" | "place" => "put"
+    "lean" | "prop" | "erect" => "raise"
+    "lay" | "sprinkle" | "throw" | "spread" | "make" => "scatter"
+    "persuade" | "send" | "convince" => "ask"
+    "tell" | "speak" | "greet" => "talk"
+    "come" | "stay" => "stand"
+    "watch" => "follow"
+    "z" => "wait"
+    "till" => "until"
+    "minute" | "min" | "mins" => "minutes"
+    "turn" => "turns"
+    "grain" => "corn"
+    "dr" | "doctor" | "pell" | "hat" | "telescope" => "astronomer"
+    "cockerel" => "rooster"
+    "sun" | "moon" | "eclipse" | "heavens" => "sky"
+    "myself" | "self" => "me"
+    "bucket" => "yard"
+    "boat" => "pond"
+    "churn" => "dairy"
+    "gatepost" => "paddock"
+    "scarecrow" => "garden"
+    "tractor" => "shed"
+    "perch" | "coop" => "henhouse"
+    "pear" | "tree" => "orchard"
+    "weathervane" | "vane" => "barn"
+    "m" => "map"
+    "notebook" => "notes"
+    "i" | "inv" => "inventory"
+    "?" | "commands" => "help"
+    "restart" => "again"
+    "q" | "exit" => "quit"
+    else => word
+  }
+}
+
+fn creature(word: Str) -> Creature? { Creature.from_name(word) }
+
+fn target(word: Str) -> Target? {
+  if word == "here" { return :here }
+  if Direction.from_name(word) is some(way) { return :way(way) }
+  :place(try Place.from_name(word))
+}
+
+fn thing(word: Str) -> Thing? {
+  if creature(word) is some(who) { return :creature(who) }
+  match word {
+    "ladder" => :ladder
+    "corn" => :corn
+    "sky" | "up" => :sky
+    "me" => :yourself
+    else => :place(try Place.from_name(word))
+  }
+}
+
+fn count(word: Str) -> Size? { Size.of(try word.parse_digits(10)) }
+
+// Reads 11, 11:05 or 11.05.
+fn minute_of_day(word: Str) -> Size? {
+  (hours, minutes) = word.cut(if word.has(':') { ':' } else { '.' })
+  hour = try count(hours)
+  minute = try count(minutes else "0")
+  if hour < 24 and minute < 60 { hour * 60 + minute } else { none }
+}

@@ -1,0 +1,56 @@
+fn order(line: Str) -> Order? {
+  if parse(line) is some(:order(found)) { found } else { none }
+}
+
+test order {
+  "n"                                     => :go(:way(:north))
+  "  Go to the BARN. "                    => :go(:place(:barn))
+  "watch the goat"                        => :follow(:goat)
+  "pick up the ladder"                    => :take_ladder
+  "put the ladder down"                   => :drop_ladder
+  "put up ladder"                         => :raise_ladder
+  "move the ladder to the barn"           => :move_ladder(:place(:barn))
+  "lean the ladder against the pear tree" => :move_ladder(:place(:orchard))
+  "drop a handful of corn"                => :scatter
+  "lay a trail of corn to the barn"       => :lay_trail(:place(:barn))
+  "lay a corn trail west"                 => :lay_trail(:way(:west))
+  "persuade the astronomer to stand in the pond" => :persuade(:place(:pond))
+  "Dr. Pell, come here!"                  => :persuade(:here)
+  "ask pell to go south"                  => :persuade(:way(:south))
+  "z"                                     => :wait(5)
+  "wait 20 minutes"                       => :wait(20)
+  "wait 3 turns"                          => :wait(15)
+  "wait until 11:05"                      => :wait_until(665)
+  "wait till 11"                          => :wait_until(660)
+  "wait for the eclipse"                  => :wait_for_eclipse
+}
+
+test parse {
+  "l"                              => :look
+  "look at Maureen"                => :examine(:creature(:maureen))
+  "x sun"                          => :examine(:sky)
+  "talk to the astronomer"         => :talk(:astronomer)
+  "ask the goat to go north"       => :talk(:goat)
+  "put Maureen on the weathervane" => :handle(:maureen)
+  "lay a trail of corn"            => :unfinished(:where_trail)
+  "persuade the astronomer to stand somewhere else" => :unfinished(:where_to_stand)
+  "?"                              => :help
+}
+
+test "a line that's only partly understood is not understood" {
+  line = each(
+    "",
+    "go to the moon",
+    "take ladder and go north",
+    "don't scatter corn",
+    "n n",
+    "wait -5",
+    "wait 99999999999999999999",
+    "wait until 11:75",
+    "wait until 25:00",
+    "é",
+  )
+  expect parse(line) is none
+}
+
+test "any line can be read" (line: Text) { _ = parse(line) }
