@@ -100,7 +100,7 @@ pub fn Morning.act(edit self, farm: Farm, action: Action) -> List<Event> {
 }
 
 // The player's half of a turn, for an action that isn't refused.
-fn Morning.after(self, action: Action) -> Morning {
+pub fn Morning.after(self, action: Action) -> Morning {
   // The player never moves a creature by hand.
   claim result.yard.walkers == @yard.walkers
 

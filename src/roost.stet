@@ -140,6 +140,7 @@ spec fn was_beaten_to(
 pub data Berth { hen: Hen, perch: Perch? }
 
 pub fn Berth.feet(self) -> Int { @perch?.feet else 0 }
+pub fn Berth.title(self) -> Str { @perch?.title else "the ground" }
 
 // Takes the berths in the old order, and returns them in the new. Only the ground has ties, and
 // the sort leaves those in their old order.
