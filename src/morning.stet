@@ -39,6 +39,8 @@ pub type Refusal =
   | ladder_not_in_hand
   | ladder_already_up
   | out_of_earshot
+  | out_of_sight
+  | time_has_passed
   | nothing_to_do
 
 pub type Morning {

@@ -295,6 +295,8 @@ pub fn excuse(farm: Farm, now: Morning, refusal: Refusal) -> Text {
     :ladder_not_in_hand => "You aren't holding the ladder."
     :ladder_already_up => "The ladder is up already. Enjoy it while it lasts."
     :out_of_earshot => "Dr Pell is out of earshot. You need to be with him, or next door."
+    :out_of_sight => "You can only follow someone who is here or next door."
+    :time_has_passed => "That has been and gone. It is {morning.clock(now.turn)}."
     :nothing_to_do => "That is already the case."
   }
 }

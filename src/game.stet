@@ -1,0 +1,132 @@
+// A sitting at the game: a typed line goes in, and a page comes out.
+import ./command { Command, Order, Target }
+import ./ending
+import ./errand { Errand }
+import ./farm { Farm }
+import ./grid { Square }
+import ./morning { Morning, Refusal, Turn }
+import ./narrator { Scene }
+import ./page { Page }
+import ./puzzle { Puzzle }
+import ./texts
+import ./yard { Event }
+
+// A wait of more turns than this is told briefly.
+const longest_full_telling = 4
+
+pub type Game { seed: Int, puzzle: Puzzle, scenes: List<Scene> = [] }
+
+// What the program does after a reply.
+pub type Next = carry_on | quit
+
+pub fn Game.start(seed: Int, edit page: Page) -> Game {
+  game = Game { seed, puzzle: Puzzle.for_seed(seed) }
+  narrator.opening(edit page, game.puzzle.farm, seed)
+  narrator.look(edit page, game.puzzle.farm, game.now())
+  game
+}
+
+fn Game.now(self) -> Morning { @scenes.last()?.after else Morning.new(@puzzle.farm) }
+
+pub fn Game.answer(edit self, line: Str, edit page: Page) -> Next {
+  if line.is_blank() { return :carry_on }
+  match command.parse(line) {
+    none => page.say("The narrator doesn't follow, and no time passes. HELP lists the commands.")
+    some(:quit) => return :quit
+    some(:order(order)) => @obey(order, edit page)
+    some(other) => @reply(other, edit page)
+  }
+
+  :carry_on
+}
+
+// Answers a command that takes no time.
+fn Game.reply(self, asked: Command, edit page: Page) {
+  farm = @puzzle.farm
+  now = @now()
+  match asked {
+    :look if now.is_over() => page.say(narrator.excuse(farm, now, :too_late))
+    :look => narrator.look(edit page, farm, now)
+    :unfinished(gap) => page.say(texts.question(gap))
+    :help => texts.help(edit page)
+    :rules => texts.rules(edit page)
+    else => page.say("Not yet.")
+  }
+}
+
+fn Game.obey(edit self, order: Order, edit page: Page) {
+  farm = @puzzle.farm
+  var now = @now()
+  actions = errand_for(farm, now, order).actions(now) catch refusal {
+    page.say(narrator.excuse(farm, now, refusal))
+    return
+  }
+
+  for i, action in actions {
+    before = now
+    events = now.act(farm, action) catch _ { panic("an errand is refused whole or not at all") }
+    scene = Scene { before, action, events, after: now }
+    is_last = i == actions.size - 1
+    is_brief = action == :wait and actions.size > longest_full_telling and not is_last
+    scene.tell(edit page, farm, is_brief)
+    @scenes.push(scene)
+  }
+
+  if now.is_over() {
+    ending.tell(edit page, farm, now, @scenes.sum(scene => scene.events.count(is_outrage)))
+  } else {
+    narrator.survey(edit page, farm, now)
+  }
+}
+
+fn is_outrage(event: Event) -> Bool {
+  event is :ate(:goat, _) | :felled_ladder(:goat, _) | :ate_chart(_)
+}
+
+fn errand_for(farm: Farm, now: Morning, order: Order) -> Errand {
+  if now.is_over() { fail Refusal.too_late }
+  match order {
+    :go(target) => :go(square_of(farm, now, target, from: now.you))
+    :follow(who) => {
+      if not now.sees(now.yard.at(who)) { fail Refusal.out_of_sight }
+      step = grid.heading(now.you, now.yard.next_square(farm, who))
+      :once(if step is some(way) { :walk(way) } else { :wait })
+    }
+    :take_ladder => :once(:take_ladder)
+    :drop_ladder => :once(:drop_ladder)
+    :raise_ladder => :once(:raise_ladder)
+    :move_ladder(target) => :move_ladder(square_of(farm, now, target, from: now.you))
+    :scatter => :once(:scatter)
+    :lay_trail(target) => {
+      to = square_of(farm, now, target, from: now.you)
+      if to == now.you { :once(:scatter) } else { :lay_trail(to) }
+    }
+    :persuade(target) => {
+      him = now.yard.at(:astronomer)
+      if not now.sees(him) { fail Refusal.out_of_earshot }
+      :once(:persuade(square_of(farm, now, target, from: him)))
+    }
+    :wait(minutes) => :wait_until(turn_at(now.turn * morning.minutes_per_turn + minutes))
+    :wait_until(minute) => {
+      turn = turn_at(minute - morning.first_minute)
+      if turn < now.turn { fail Refusal.time_has_passed }
+      :wait_until(turn)
+    }
+    :wait_for_eclipse => :wait_until(morning.eclipse_turn)
+  }
+}
+
+// A direction is taken from wherever `from` is.
+fn square_of(farm: Farm, now: Morning, target: Target, from: Square) -> Square {
+  match target {
+    :place(place) => farm.square(place)
+    :way(way) => grid.neighbor(from, way) else fail Refusal.fence
+    :here => now.you
+  }
+}
+
+// The first turn that's at least this many minutes after nine. No wait outlasts the eclipse.
+fn turn_at(minutes: Int) -> Turn {
+  if minutes < 0 { fail Refusal.time_has_passed }
+  min(minutes.ceil_div(morning.minutes_per_turn), morning.eclipse_turn)
+}

@@ -1,0 +1,46 @@
+// Seed 90 is found at the first try, which keeps these tests quick.
+fn new_game(seed: Int = 90) -> Game {
+  var page = Page.new()
+  Game.start(seed, edit page)
+}
+
+// The reply, with its lines and spacing run together.
+fn Game.reply_to(edit self, line: Str) -> Text {
+  var page = Page.new()
+  _ = @answer(line, edit page)
+  expect page.lines.all(row => row.size <= 79 and not row.has('\n'))
+  page.lines.join(" ").words().list().join(" ")
+}
+
+test "looking, asking, mistyping and being refused take no time" {
+  var game = new_game()
+  line = each("look", "help", "rules", "frobnicate", "lay trail", "drop ladder", "wait until 8")
+  expect not game.reply_to(line).is_empty()
+  expect game.now().turn == 0
+}
+
+test "a wait is rounded up to a whole turn, and never outlasts the eclipse" {
+  var game = new_game()
+  expect game.reply_to("wait 7").contains("9:10.")
+  expect game.reply_to("wait until 10").contains("10:00.")
+  expect game.reply_to("wait until 9:30") == "That has been and gone. It is 10:00."
+  expect game.reply_to("wait 9999999999 turns").contains("announces Wednesday")
+  expect game.now().turn == 30
+}
+
+test "a walk to a far place is told a step at a time" {
+  var game = new_game()
+  _ = game.reply_to("north")
+  expect game.reply_to("north").contains("fence")
+  text = game.reply_to("go to {game.puzzle.farm.place(8).name}")
+  expect text.contains("9:10. You walk east") and text.contains("9:20. You walk south")
+}
+
+test "following someone keeps them in sight" {
+  var game = new_game()
+  _ = game.reply_to("go to barn")
+  for _ in 0..6 {
+    expect not game.reply_to("follow pell").contains("only follow")
+    expect game.now().sees(game.now().yard.at(:astronomer))
+  }
+}

@@ -1,0 +1,73 @@
+// Replies that are the same in every farmyard.
+import ./command { Gap }
+import ./page { Page }
+
+pub fn help(edit page: Page) {
+  page.say("These take five minutes, or five for each step:")
+  page.list([
+    ("north, n, go to barn", "walk about"),
+    ("take ladder", "also DROP LADDER, and RAISE LADDER to the perch here"),
+    ("move ladder to barn", "take it, carry it there and raise it"),
+    ("scatter corn", "drop a handful here"),
+    ("lay trail to barn", "walk there, dropping a handful in each place you enter"),
+    ("ask pell to stand in pond", "he has to be here or next door"),
+    ("follow goat", "keep someone in sight"),
+    ("wait, z", "also WAIT 20 MINUTES, or WAIT UNTIL 11:10"),
+  ])
+  page.say("These take no time:")
+  page.list([
+    ("look, l", "this place, and who's next door"),
+    ("rules", "how hens work"),
+    ("quit", "leave them to it"),
+  ])
+}
+
+pub fn rules(edit page: Page) {
+  page.list([
+    (
+      "Rounds",
+      """
+        Everyone moves every five minutes, whether you're looking or not, and comes back to their
+        round after any distraction. So a hen who is held up stays late all morning. Everyone, you
+        included, goes east or west before north or south.
+        """,
+    ),
+    (
+      "Corn",
+      """
+        Most hens will go next door for it, and so will follow a trail at your heels. Dropped at a
+        hen's feet, it keeps her there for five minutes. It's eaten as soon as anyone gets to it.
+        """,
+    ),
+    (
+      "The goat",
+      """
+        He goes next door for corn or a raised ladder. He eats the one and fells the other. If he
+        comes across Dr Pell standing where you asked, he puts a stop to that too.
+        """,
+    ),
+    (
+      "Dr Pell",
+      """
+        Until he's persuaded otherwise, he paces to and from the Barn. He takes down any ladder that
+        he comes to. Any hen can walk up him to his hat.
+        """,
+    ),
+    (
+      "Bedtime",
+      """
+        Each place has one perch, which holds one hen. At 11:30 each hen takes the nearest free perch
+        that she can get onto, or the highest if several are as near. With the ladder up to it, she
+        can get onto any. The nearer hen gets there first, and a dead heat goes to the senior.
+        """,
+    ),
+    ("Wednesday", "Whoever wakes up highest is in charge, and so on down."),
+  ])
+}
+
+pub table question(gap: Gap) -> Str {
+  :where_to_go    => "Where to? Try GO NORTH, or GO TO BARN."
+  :where_ladder   => "Where to? Try MOVE LADDER TO BARN."
+  :where_trail    => "Where to? Try LAY TRAIL TO BARN, or LAY TRAIL NORTH."
+  :where_to_stand => "He is a precise man, and wants to know where. Try ASK PELL TO STAND IN POND."
+}
