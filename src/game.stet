@@ -6,6 +6,7 @@ import ./farm { Farm }
 import ./grid { Square }
 import ./morning { Morning, Refusal, Turn }
 import ./narrator { Scene }
+import ./notebook { Notebook }
 import ./page { Page }
 import ./puzzle { Puzzle }
 import ./texts
@@ -14,13 +15,14 @@ import ./yard { Event }
 // A wait of more turns than this is told briefly.
 const longest_full_telling = 4
 
-pub type Game { seed: Int, puzzle: Puzzle, scenes: List<Scene> = [] }
+pub type Game { seed: Int, puzzle: Puzzle, scenes: List<Scene> = [], notebook: Notebook }
 
 // What the program does after a reply.
 pub type Next = carry_on | quit
 
 pub fn Game.start(seed: Int, edit page: Page) -> Game {
-  game = Game { seed, puzzle: Puzzle.for_seed(seed) }
+  var game = Game { seed, puzzle: Puzzle.for_seed(seed), notebook: Notebook.new() }
+  game.notebook.observe(game.puzzle.farm, game.now())
   narrator.opening(edit page, game.puzzle.farm, seed)
   narrator.look(edit page, game.puzzle.farm, game.now())
   game
@@ -48,6 +50,7 @@ fn Game.reply(self, asked: Command, edit page: Page) {
     :look if now.is_over() => page.say(narrator.excuse(farm, now, :too_late))
     :look => narrator.look(edit page, farm, now)
     :unfinished(gap) => page.say(texts.question(gap))
+    :notes => @notebook.show(edit page, farm, @scenes.map(scene => scene.before) + [now])
     :help => texts.help(edit page)
     :rules => texts.rules(edit page)
     else => page.say("Not yet.")
@@ -70,6 +73,7 @@ fn Game.obey(edit self, order: Order, edit page: Page) {
     is_brief = action == :wait and actions.size > longest_full_telling and not is_last
     scene.tell(edit page, farm, is_brief)
     @scenes.push(scene)
+    @notebook.observe(farm, now)
   }
 
   if now.is_over() {

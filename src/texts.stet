@@ -17,6 +17,7 @@ pub fn help(edit page: Page) {
   page.say("These take no time:")
   page.list([
     ("look, l", "this place, and who's next door"),
+    ("notes", "who you saw where, and what you know of their rounds"),
     ("rules", "how hens work"),
     ("quit", "leave them to it"),
   ])

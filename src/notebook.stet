@@ -1,0 +1,54 @@
+// What the player has learned by watching. It holds nothing that wasn't seen.
+import ./cast { Creature }
+import ./farm { Farm }
+import ./morning { Morning }
+import ./page { Page, capitalized }
+
+// The stops, by their position in the round, at which each creature has been seen.
+pub type Notebook { stops: Set<(Creature, Int)> = Set() }
+
+pub fn Notebook.new() -> Notebook { Notebook {} }
+
+pub fn Notebook.observe(edit self, farm: Farm, now: Morning) {
+  for who in Creature.all {
+    walker = now.yard.walkers[Int(who)]
+    stop = walker.stops_made % farm.round(who).size
+    if now.sees(walker.at) and walker.at == farm.round(who)[stop] { @stops.add((who, stop)) }
+  }
+}
+
+// The round, with a question mark for each stop that hasn't been seen.
+pub fn Notebook.round(self, farm: Farm, who: Creature) -> Text {
+  round = farm.round(who)
+  stops: List<Str> = List.filled_by(round.size, stop => {
+    if @stops.has((who, stop)) { farm.place(round[stop]).title } else { "?" }
+  })
+
+  if stops.all(stop => stop == "?") { "not seen yet" } else { stops.join(", ") }
+}
+
+// `history` is this morning so far, a turn at a time.
+pub fn Notebook.show(self, edit page: Page, farm: Farm, history: [Morning]) {
+  var rows: List<Text> = [
+    row("", Creature.all.map(who => capitalized(who.title.trim_prefix("the ")))),
+  ]
+  for then in history {
+    rows.push(
+      row(
+        morning.clock(then.turn),
+        Creature.all.map(who => {
+          at = then.yard.at(who)
+          if then.sees(at) { "{farm.place(at).title}" } else { "-" }
+        }),
+      )
+    )
+  }
+
+  page.show(rows)
+  page.say("Their rounds, from where they were at nine, and then round again:")
+  page.list(Creature.all.map(who => (capitalized(who.title), @round(farm, who))))
+}
+
+fn row(time: Str, cells: [Text]) -> Text {
+  "{time.pad_start(5)}  {cells.map(cell => cell.pad_end(9)).join("")}"
+}

@@ -1,0 +1,30 @@
+import ./fixtures { sample_farm }
+
+// The notebook of someone who has stood in the Yard for this many turns.
+fn after_watching(turns: Int) -> (Notebook, List<Morning>) {
+  var notebook = Notebook.new(), now = Morning.new(sample_farm()), history = List<Morning>()
+  for _ in 0..=turns {
+    notebook.observe(sample_farm(), now)
+    history.push(now)
+    _ = now.act(sample_farm(), :wait)
+  }
+
+  (notebook, history)
+}
+
+test "a round fills in as its stops are seen, and the corners stay unknown from the Yard" {
+  expect after_watching(0).0.round(sample_farm(), :maureen) == "Yard, ?, ?, ?"
+  expect after_watching(0).0.round(sample_farm(), :augusta) == "not seen yet"
+  expect after_watching(12).0.round(sample_farm(), :maureen) == "Yard, Garden, ?, Paddock"
+}
+
+test "the table has a row for each turn, and a dash for whoever was out of sight" {
+  (notebook, history) = after_watching(1)
+  var page = Page.new()
+  notebook.show(edit page, sample_farm(), history)
+  expect page.lines[..3] == [
+    "       Maureen  Augusta  Denise   Prudence Philippa Rooster  Goat     Dr Pell",
+    " 9:00  Yard     -        -        Dairy    Pond     -        Paddock  -",
+    " 9:05  Garden   Paddock  Garden   -        -        Garden   -        Pond",
+  ]
+}
