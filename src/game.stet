@@ -2,6 +2,7 @@
 import ./command { Command, Order, Target }
 import ./ending
 import ./errand { Errand }
+import ./examine
 import ./farm { Farm }
 import ./grid { Square }
 import ./morning { Morning, Refusal, Turn }
@@ -51,6 +52,14 @@ fn Game.reply(self, asked: Command, edit page: Page) {
     :look => narrator.look(edit page, farm, now)
     :unfinished(gap) => page.say(texts.question(gap))
     :notes => @notebook.show(edit page, farm, @scenes.map(scene => scene.before) + [now])
+    :map => examine.map(edit page, farm, now)
+    :inventory => page.say(examine.inventory(farm, now))
+    :examine(thing) => page.say(examine.describe(farm, now, @notebook, thing))
+    :talk(who) | :handle(who) if not now.sees(now.yard.at(who)) =>
+      page.say("You can't see {who.title} from here.")
+    :talk(who) => page.say(examine.small_talk(who))
+    :handle(who) => page.say(examine.hands_off(who))
+    :climb => page.say("If you woke up highest you'd be in charge, and you've seen the job.")
     :help => texts.help(edit page)
     :rules => texts.rules(edit page)
     else => page.say("Not yet.")

@@ -14,8 +14,23 @@ fn Game.reply_to(edit self, line: Str) -> Text {
 
 test "looking, asking, mistyping and being refused take no time" {
   var game = new_game()
-  line =
-    each("look", "notes", "help", "rules", "frobnicate", "lay trail", "drop ladder", "wait until 8")
+  line = each(
+    "look",
+    "map",
+    "i",
+    "x goat",
+    "x sun",
+    "talk to pell",
+    "take maureen",
+    "climb tree",
+    "notes",
+    "help",
+    "rules",
+    "frobnicate",
+    "lay trail",
+    "drop ladder",
+    "wait until 8",
+  )
   expect not game.reply_to(line).is_empty()
   expect game.now().turn == 0
 }

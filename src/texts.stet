@@ -17,6 +17,9 @@ pub fn help(edit page: Page) {
   page.say("These take no time:")
   page.list([
     ("look, l", "this place, and who's next door"),
+    ("map, m", "the places and their perches"),
+    ("examine denise, x barn", "someone's habits and plans, or who can get onto a perch"),
+    ("inventory, i", "the corn and the ladder"),
     ("notes", "who you saw where, and what you know of their rounds"),
     ("rules", "how hens work"),
     ("quit", "leave them to it"),

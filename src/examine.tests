@@ -1,0 +1,30 @@
+import ./fixtures { sample_farm }
+
+fn at_nine(thing: Thing) -> Text {
+  describe(sample_farm(), Morning.new(sample_farm()), Notebook.new(), thing)
+}
+
+test "a hen in sight gives away her plans, and one out of sight doesn't" {
+  expect at_nine(:creature(:maureen)).contains("in the Yard, and looks like making for the Garden")
+  expect at_nine(:creature(:maureen)).contains("she'd sleep on the upturned bucket")
+  expect at_nine(:creature(:denise))
+    .ends_with("She woke second on Tuesday, and can fly 5 feet. Round: not seen yet.")
+}
+
+test "a place says who can get onto its perch" {
+  expect at_nine(:place(:dairy)).ends_with("3 feet up. Any hen can get onto it.")
+  expect at_nine(:place(:orchard)).ends_with("only Philippa can get onto it.")
+  expect at_nine(:place(:barn)).ends_with("No hen can get onto it without the ladder.")
+}
+
+test "the map shows the places, their perches, you and the ladder" {
+  var page = Page.new()
+  map(edit page, sample_farm(), Morning.new(sample_farm()))
+  expect page.lines[4..9] == [
+    "  +-----------------------+-----------------------+-----------------------+",
+    "  | DAIRY                 | YARD                  | GARDEN                |",
+    "  | milk churn, 3 ft      | upturned bucket, 1 ft | scarecrow, 5 ft       |",
+    "  |                       | YOU                   | ladder                |",
+    "  +-----------------------+-----------------------+-----------------------+",
+  ]
+}
