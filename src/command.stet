@@ -23,8 +23,8 @@ pub type Order =
 // A sentence that stops short, and gets a question back.
 pub type Gap = where_to_go | where_ladder | where_trail | where_to_stand
 
-pub type Command =
-  | order(Order)
+// What can be answered without changing anything.
+pub type Query =
   | unfinished(Gap)
   | examine(Thing)
   | talk(Creature)
@@ -36,17 +36,23 @@ pub type Command =
   | inventory
   | rules
   | help
-  | hint
-  | solution
-  | undo
-  | again
-  | new
-  | quit
+
+pub type Command = order(Order) | query(Query) | undo | again | new | quit
 
 pub fn parse(line: Str) -> Command? {
   owned = words(line)
   said = owned.map(word => word[..])
   if parse_order(said) is some(order) { return :order(order) }
+  match said {
+    ["undo"] => :undo
+    ["again"] => :again
+    ["new"] | ["new", "game"] => :new
+    ["quit"] => :quit
+    else => :query(try parse_query(said))
+  }
+}
+
+fn parse_query(said: [Str]) -> Query? {
   match said {
     ["go"] => :unfinished(:where_to_go)
     ["move" | "put", "ladder"] => :unfinished(:where_ladder)
@@ -63,12 +69,6 @@ pub fn parse(line: Str) -> Command? {
     ["inventory"] => :inventory
     ["rules"] | ["help", "rules"] => :rules
     ["help"] => :help
-    ["hint"] => :hint
-    ["solution"] => :solution
-    ["undo"] => :undo
-    ["again"] => :again
-    ["new"] | ["new", "game"] => :new
-    ["quit"] => :quit
     else => none
   }
 }

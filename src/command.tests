@@ -25,7 +25,13 @@ test order {
   "wait for the eclipse"                  => :wait_for_eclipse
 }
 
-test parse {
+fn query(line: Str) -> Query? {
+  if parse(line) is some(:query(found)) { found } else { none }
+}
+
+expect parse("Undo.") == :undo and parse("restart") == :again and parse("q") == :quit
+
+test query {
   "l"                              => :look
   "look at Maureen"                => :examine(:creature(:maureen))
   "x sun"                          => :examine(:sky)

@@ -1,5 +1,5 @@
 // A sitting at the game: a typed line goes in, and a page comes out.
-import ./command { Command, Order, Target }
+import ./command { Order, Query, Target }
 import ./ending
 import ./errand { Errand }
 import ./examine
@@ -16,7 +16,13 @@ import ./yard { Event }
 // A wait of more turns than this is told briefly.
 const longest_full_telling = 4
 
-pub type Game { seed: Int, puzzle: Puzzle, scenes: List<Scene> = [], notebook: Notebook }
+pub type Game {
+  seed: Int,
+  puzzle: Puzzle,
+  notebook: Notebook,  // outlasts UNDO and AGAIN, as the player's memory does
+  scenes: List<Scene> = [],
+  command_starts: List<Turn> = [],  // when each command that took time began
+}
 
 // What the program does after a reply.
 pub type Next = carry_on | quit
@@ -33,21 +39,41 @@ fn Game.now(self) -> Morning { @scenes.last()?.after else Morning.new(@puzzle.fa
 
 pub fn Game.answer(edit self, line: Str, edit page: Page) -> Next {
   if line.is_blank() { return :carry_on }
-  match command.parse(line) {
-    none => page.say("The narrator doesn't follow, and no time passes. HELP lists the commands.")
-    some(:quit) => return :quit
-    some(:order(order)) => @obey(order, edit page)
-    some(other) => @reply(other, edit page)
+  asked = command.parse(line) else {
+    page.say("The narrator doesn't follow, and no time passes. HELP lists the commands.")
+    return :carry_on
+  }
+
+  match asked {
+    :order(order) => @obey(order, edit page)
+    :query(query) => @reply(query, edit page)
+    :undo => if @command_starts.last() is some(turn) {
+      page.say("The narrator takes that back.")
+      @rewind(turn, edit page)
+    } else {
+      page.say("Nothing has happened yet. It's the best the farm has ever been run.")
+    }
+    :again => {
+      page.say("It is Tuesday again. Only you and your notes remember.")
+      @rewind(0, edit page)
+    }
+    :new => self = Game.start(@seed +% 1, edit page)
+    :quit => return :quit
   }
 
   :carry_on
 }
 
-// Answers a command that takes no time.
-fn Game.reply(self, asked: Command, edit page: Page) {
+fn Game.rewind(edit self, turn: Turn, edit page: Page) {
+  @scenes.truncate(turn)
+  @command_starts.retain(start => start < turn)
+  narrator.look(edit page, @puzzle.farm, @now())
+}
+
+fn Game.reply(self, query: Query, edit page: Page) {
   farm = @puzzle.farm
   now = @now()
-  match asked {
+  match query {
     :look if now.is_over() => page.say(narrator.excuse(farm, now, :too_late))
     :look => narrator.look(edit page, farm, now)
     :unfinished(gap) => page.say(texts.question(gap))
@@ -62,7 +88,6 @@ fn Game.reply(self, asked: Command, edit page: Page) {
     :climb => page.say("If you woke up highest you'd be in charge, and you've seen the job.")
     :help => texts.help(edit page)
     :rules => texts.rules(edit page)
-    else => page.say("Not yet.")
   }
 }
 
@@ -74,6 +99,7 @@ fn Game.obey(edit self, order: Order, edit page: Page) {
     return
   }
 
+  @command_starts.push(now.turn)
   for i, action in actions {
     before = now
     events = now.act(farm, action) catch _ { panic("an errand is refused whole or not at all") }
@@ -87,6 +113,7 @@ fn Game.obey(edit self, order: Order, edit page: Page) {
 
   if now.is_over() {
     ending.tell(edit page, farm, now, @scenes.sum(scene => scene.events.count(is_outrage)))
+    page.say("(AGAIN for the same farmyard, NEW for another, or UNDO, NOTES or QUIT.)")
   } else {
     narrator.survey(edit page, farm, now)
   }

@@ -60,3 +60,29 @@ test "following someone keeps them in sight" {
     expect game.now().sees(game.now().yard.at(:astronomer))
   }
 }
+
+test "undo takes back a whole command, even the eclipse" {
+  var game = new_game()
+  _ = game.reply_to("scatter corn")
+  before = game.now()
+  _ = game.reply_to("wait for eclipse")
+  _ = game.reply_to("look")
+  expect game.reply_to("undo").contains("9:05.") and game.now() == before
+  expect game.reply_to("undo").contains("9:00.") and game.now().handfuls == 6
+  expect game.reply_to("undo").starts_with("Nothing has happened yet.")
+}
+
+test "again gives the same morning, and keeps the notes" {
+  var game = new_game()
+  first = game.reply_to("wait 60")
+  notebook = game.notebook
+  _ = game.reply_to("again")
+  expect game.now().turn == 0 and game.notebook == notebook
+  expect game.reply_to("wait 60") == first
+}
+
+test "new goes on to the next farmyard" {
+  var game = new_game(89)
+  _ = game.reply_to("wait")
+  expect game.reply_to("new").contains("Farmyard 90") and game == new_game(90)
+}

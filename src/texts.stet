@@ -22,6 +22,8 @@ pub fn help(edit page: Page) {
     ("inventory, i", "the corn and the ladder"),
     ("notes", "who you saw where, and what you know of their rounds"),
     ("rules", "how hens work"),
+    ("undo", "take back your last move"),
+    ("again", "start this morning over, or NEW for the next farmyard"),
     ("quit", "leave them to it"),
   ])
 }
