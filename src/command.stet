@@ -36,14 +36,16 @@ pub type Query =
   | inventory
   | rules
   | help
+  | solution
 
-pub type Command = order(Order) | query(Query) | undo | again | new | quit
+pub type Command = order(Order) | query(Query) | hint | undo | again | new | quit
 
 pub fn parse(line: Str) -> Command? {
   owned = words(line)
   said = owned.map(word => word[..])
   if parse_order(said) is some(order) { return :order(order) }
   match said {
+    ["hint"] => :hint
     ["undo"] => :undo
     ["again"] => :again
     ["new"] | ["new", "game"] => :new
@@ -68,6 +70,7 @@ fn parse_query(said: [Str]) -> Query? {
     ["climb", ..] => :climb
     ["inventory"] => :inventory
     ["rules"] | ["help", "rules"] => :rules
+    ["solution"] => :solution
     ["help"] => :help
     else => none
   }

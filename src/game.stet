@@ -5,6 +5,7 @@ import ./errand { Errand }
 import ./examine
 import ./farm { Farm }
 import ./grid { Square }
+import ./hints { Hint }
 import ./morning { Morning, Refusal, Turn }
 import ./narrator { Scene }
 import ./notebook { Notebook }
@@ -22,6 +23,7 @@ pub type Game {
   notebook: Notebook,  // outlasts UNDO and AGAIN, as the player's memory does
   scenes: List<Scene> = [],
   command_starts: List<Turn> = [],  // when each command that took time began
+  next_hint: Hint = :aim,
 }
 
 // What the program does after a reply.
@@ -47,6 +49,10 @@ pub fn Game.answer(edit self, line: Str, edit page: Page) -> Next {
   match asked {
     :order(order) => @obey(order, edit page)
     :query(query) => @reply(query, edit page)
+    :hint => {
+      page.say(@next_hint.text(@puzzle))
+      @next_hint = @next_hint.next()
+    }
     :undo => if @command_starts.last() is some(turn) {
       page.say("The narrator takes that back.")
       @rewind(turn, edit page)
@@ -86,6 +92,7 @@ fn Game.reply(self, query: Query, edit page: Page) {
     :talk(who) => page.say(examine.small_talk(who))
     :handle(who) => page.say(examine.hands_off(who))
     :climb => page.say("If you woke up highest you'd be in charge, and you've seen the job.")
+    :solution => hints.solution(edit page, @puzzle)
     :help => texts.help(edit page)
     :rules => texts.rules(edit page)
   }
@@ -113,7 +120,7 @@ fn Game.obey(edit self, order: Order, edit page: Page) {
 
   if now.is_over() {
     ending.tell(edit page, farm, now, @scenes.sum(scene => scene.events.count(is_outrage)))
-    page.say("(AGAIN for the same farmyard, NEW for another, or UNDO, NOTES or QUIT.)")
+    page.say("(AGAIN for the same farmyard, NEW for another, or UNDO, HINT or QUIT.)")
   } else {
     narrator.survey(edit page, farm, now)
   }

@@ -86,3 +86,26 @@ test "new goes on to the next farmyard" {
   _ = game.reply_to("wait")
   expect game.reply_to("new").contains("Farmyard 90") and game == new_game(90)
 }
+
+test "typing in the solution wins" (seed: Int) {
+  set_time_limit(120s)
+  var game = new_game(seed), page = Page.new()
+  _ = game.answer("solution", edit page)
+  var last_reply = ""
+  for row in page.lines.filter(line => line.starts_with("  ")) {
+    (time, some(typed)) = row.trim().cut(' ') else panic("a row has a time and a command")
+    expect morning.clock(game.now().turn) == time
+    last_reply = game.reply_to(typed)
+  }
+
+  expect last_reply.contains("1. Maureen the weathervane") and last_reply.contains("You have won.")
+}
+
+test "each hint gives away more, and takes no time" {
+  var game = new_game()
+  expect game.reply_to("hint").contains("ladder up at the Barn")
+  expect game.reply_to("hint").contains("Dr Pell sent to the ")
+  expect game.reply_to("hint").contains("raise the ladder when it's 11:")
+  expect game.reply_to("hint").contains("SOLUTION")
+  expect game.now().turn == 0
+}

@@ -22,6 +22,7 @@ pub fn help(edit page: Page) {
     ("inventory, i", "the corn and the ladder"),
     ("notes", "who you saw where, and what you know of their rounds"),
     ("rules", "how hens work"),
+    ("hint", "a little help, or SOLUTION for all of it"),
     ("undo", "take back your last move"),
     ("again", "start this morning over, or NEW for the next farmyard"),
     ("quit", "leave them to it"),
