@@ -20,7 +20,7 @@ pub fn tell(edit page: Page, farm: Farm, now: Morning, outrages: Int) {
   order = roost.new_order(berths)
   page.say(heavens)
   page.say("Anyway, the hens.")
-  page.say(berths.map(berth => bedtime(farm, now.yard, berth)).join(" "))
+  for berth in berths { page.say(bedtime(farm, now.yard, berth)) }
   page.say("""
     Four minutes later it gets light. The rooster, who has never known a night go so quickly but is
     not a bird to admit it, announces Wednesday. The hens wake, look up, look down, and the new
@@ -51,7 +51,7 @@ fn bedtime(farm: Farm, yard: Yard, berth: Berth) -> Text {
     else panic("a bed is one of the perches on offer")
   run = if bed == at { "" } else { ", runs to {named(farm, bed)}" }
   climb = if perch == :hat {
-    "walks up Dr Pell and goes to sleep on his hat"
+    "walks up Dr Pell to his hat"
   } else if yard.ladder == :standing(bed) {
     "goes up the ladder to {perch.title}"
   } else {
@@ -64,7 +64,7 @@ fn bedtime(farm: Farm, yard: Yard, berth: Berth) -> Text {
 table panic_of(hen: Hen) -> Str {
   :maureen  => "says sorry"
   :augusta  => "panics with dignity"
-  :denise   => "realises that she has missed lunch"
+  :denise   => "cries out for her lost lunch"
   :prudence => "feels vindicated"
   :philippa => "loses sight of the rooster"
 }

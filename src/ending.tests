@@ -29,7 +29,7 @@ test "a loss gives the new order, and says what was missing" {
 }
 
 test "a win has decrees, which remember the old ruler and the goat" {
-  puzzle = Puzzle.for_seed(90)
+  puzzle = Puzzle.for_seed(98)
   text = ending_of(puzzle.farm, puzzle.plan, outrages: 2)
   expect text.contains("1. Maureen the weathervane, 30 feet")
   expect text.contains("II. {puzzle.farm.pecking_order[0].title}")

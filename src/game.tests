@@ -1,5 +1,5 @@
-// Seed 90 is found at the first try, which keeps these tests quick.
-fn new_game(seed: Int = 90) -> Game {
+// Seed 98 is found at the first try, which keeps these tests quick.
+fn new_game(seed: Int = 98) -> Game {
   var page = Page.new()
   Game.start(seed, edit page)
 }
@@ -82,9 +82,9 @@ test "again gives the same morning, and keeps the notes" {
 }
 
 test "new goes on to the next farmyard" {
-  var game = new_game(89)
+  var game = new_game(97)
   _ = game.reply_to("wait")
-  expect game.reply_to("new").contains("Farmyard 90") and game == new_game(90)
+  expect game.reply_to("new").contains("Farmyard 98") and game == new_game(98)
 }
 
 test "typing in the solution wins" (seed: Int) {
@@ -108,4 +108,38 @@ test "each hint gives away more, and takes no time" {
   expect game.reply_to("hint").contains("raise the ladder when it's 11:")
   expect game.reply_to("hint").contains("SOLUTION")
   expect game.now().turn == 0
+}
+
+table Line | text: Str {
+  north    | "n"
+  east     | "e"
+  south    | "s"
+  west     | "w"
+  fetch    | "take ladder"
+  raise    | "raise ladder"
+  move     | "move ladder to barn"
+  scatter  | "scatter corn"
+  trail    | "lay trail to barn"
+  call     | "pell, come here"
+  send     | "ask pell to go east"
+  follow   | "follow maureen"
+  wait     | "wait 25"
+  late     | "wait until 11:20"
+  undo     | "undo"
+  notes    | "notes"
+  examine  | "x prudence"
+  map      | "map"
+}
+
+test "whatever is typed, the eclipse comes once, at 11:30" (lines: [Line]) {
+  var game = new_game()
+  for line in lines {
+    was_over = game.now().is_over()
+    text = game.reply_to(line.text)
+    expect text.contains("The moon closes") == (not was_over and game.now().turn == 30)
+    expect text.contains("The moon closes") == text.contains("11:30. ")
+    expect game.scenes.size == game.now().turn
+  }
+
+  expect game.now().is_over() or game.reply_to("wait until 11:30").count("The moon closes") == 1
 }

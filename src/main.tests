@@ -5,9 +5,9 @@ fn with_tool(scene: fn()) { scenarios.run(main, autostart: false, scene) }
 
 test "a morning runs from the opening to Wednesday" with scenarios {
   with_tool(() => {
-    run = run_command("90", input: "north\nwait for the eclipse\nwait\n")
+    run = run_command("98", input: "north\nwait for the eclipse\nwait\n")
     expect run.exit_code == 0 and run.stderr == ""
-    expect run.stdout.starts_with("A BRIEF NIGHT FOR HENS\nFarmyard 90\n")
+    expect run.stdout.starts_with("A BRIEF NIGHT FOR HENS\nFarmyard 98\n")
     expect run.stdout.contains("9:05. You walk north") and run.stdout.contains("You have lost.")
     expect run.stdout.contains("It is Wednesday") and run.stdout.ends_with("\n")
   })
@@ -15,7 +15,7 @@ test "a morning runs from the opening to Wednesday" with scenarios {
 
 test "nothing is read after quit" with scenarios {
   with_tool(() => {
-    expect run_command("90", input: "quit\nnorth\n") == run_command("90", input: "")
+    expect run_command("98", input: "quit\nnorth\n") == run_command("98", input: "")
   })
 }
 

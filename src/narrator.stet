@@ -98,7 +98,7 @@ pub fn Scene.tell(self, edit page: Page, farm: Farm, is_brief: Bool) {
   if light(@after.turn) is some(change) { sentences.push(change) }
   if sentences.is_empty() {
     if is_brief { return }
-    sentences.push("You wait. Nobody comes.")
+    sentences.push("You wait.")
   }
 
   page.say("{morning.clock(@after.turn)}. {sentences.join(" ")}")
@@ -134,24 +134,32 @@ table selling_point(place: Place) -> Str {
   :barn     => "was the right idea all along"
 }
 
-// Who comes to the player's place, and who leaves it.
+// Who comes to the player's place, and who leaves it. Those who go the same way share a sentence.
 fn Scene.traffic(self, farm: Farm) -> List<Text> {
-  var sentences = List<Text>()
+  var parties = Map<(Square, Square), List<Creature>>()
   for who in Creature.all {
-    from = @before.yard.at(who)
-    to = @after.yard.at(who)
-    subject = "{capitalized(who.title)} {gait(who)}"
-    if from == to {
-      if who == :prudence and @after.sees(to) and @is_prudence_balked(farm) {
-        sentences.push("Prudence gets as far as seeing the telescope, and thinks better of it.")
-      }
-    } else if to == @after.you and from == @before.you {
-      sentences.push("{subject} along with you.")
+    parties.get_or_insert((@before.yard.at(who), @after.yard.at(who)), []).push(who)
+  }
+
+  var sentences = List<Text>()
+  for (from, to), party in parties {
+    if from == to or (from != @after.you and to != @after.you) { continue }
+    verb = if party is [only] { gait(only) } else if to == @after.you { "come" } else { "go" }
+    way = if (from, to) == (@before.you, @after.you) {
+      "along with you"
+    } else if (to, from) == (@before.you, @after.you) {
+      "past you, the other way"
     } else if to == @after.you {
-      sentences.push("{subject} in from {named(farm, from)}.")
-    } else if from == @after.you {
-      sentences.push("{subject} off to {named(farm, to)}.")
+      "in from {named(farm, from)}"
+    } else {
+      "off to {named(farm, to)}"
     }
+
+    sentences.push("{capitalized(in_words(party.map(who => "{who.title}")))} {verb} {way}.")
+  }
+
+  if @after.sees(@after.yard.at(:prudence)) and @is_prudence_balked(farm) {
+    sentences.push("Prudence gets as far as seeing the telescope, and thinks better of it.")
   }
 
   sentences

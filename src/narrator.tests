@@ -36,3 +36,10 @@ test "a survey shows this place and its neighbors, and no more" {
     "",
   ]
 }
+
+test "creatures who go the same way share a sentence" {
+  expect told([:walk(:east)]).contains("Maureen edges along with you.")
+  expect told([:walk(:east)]).contains("Denise barrels in from the Shed.")
+  expect told([:walk(:east), :walk(:south)])
+    .contains("Maureen and the rooster come along with you.")
+}

@@ -10,12 +10,13 @@ import ./morning { Morning, Turn }
 import ./roost { Berth }
 import ./yard { Yard }
 
-// About one farm in fifty passes.
+// About one farm in 130 passes, so about one seed in five million needs the reserve.
 const farms_to_try = 2000
 const plans_per_farm = 60
 
 pub type Puzzle { pub readonly farm: Farm, pub readonly plan: List<Errand> }
   claim wins(@farm, @plan)
+  claim not is_won_by_waiting(@farm)
 
 // Whether the plan is accepted to the end, and has Maureen wake in charge, on the weathervane.
 pub fn wins(farm: Farm, plan: [Errand]) -> Bool {
@@ -27,11 +28,17 @@ pub fn wins(farm: Farm, plan: [Errand]) -> Bool {
   now.is_over() and morning.ruler(farm, now.yard) == Berth { hen: :maureen, perch: :weathervane }
 }
 
+fn is_won_by_waiting(farm: Farm) -> Bool {
+  var yard = Yard.new(farm)
+  for _ in 0..morning.eclipse_turn { _ = yard.tick(farm) }
+  morning.ruler(farm, yard).hen == :maureen
+}
+
 pub fn Puzzle.for_seed(seed: Int) -> Puzzle { search(seed, farms_to_try) else reserve }
 
 // For a seed so unlucky that the search finds nothing. It's found when the program is built.
 const reserve: Puzzle = search(reserve_seed, 1) else panic("choose another reserve seed")
-const reserve_seed = 32
+const reserve_seed = 163
 
 fn search(seed: Int, farms: Int) -> Puzzle? {
   var rng = random.new(seed)
@@ -44,7 +51,7 @@ fn search(seed: Int, farms: Int) -> Puzzle? {
 
 fn attempt(edit rng: random.Rng) -> Puzzle? {
   farm = Farm.draw(edit rng)
-  if is_too_easy(farm) { return none }
+  if is_won_by_waiting(farm) or is_too_easy(farm) { return none }
   for tried in 0..plans_per_farm {
     // Plans with fewer bribes come first, since they're easier to follow.
     plan = draw_plan(edit rng, farm, bribes: tried * 3 / plans_per_farm) else continue
@@ -54,12 +61,11 @@ fn attempt(edit rng: random.Rng) -> Puzzle? {
   none
 }
 
-// Whether Maureen could win with no planning: by luck, by the ladder or the astronomer being put
-// beside her at the last moment, or by one last handful at the foot of the ladder.
+// Whether Maureen could win with no planning: by the ladder or the astronomer being put in the
+// right place at the last moment, or by one last handful at the foot of the ladder.
 fn is_too_easy(farm: Farm) -> Bool {
   var nearly = Yard.new(farm)
   for _ in 1..morning.eclipse_turn { _ = nearly.tick(farm) }
-  if ends_well(farm, nearly) { return true }
   for square in 0..grid.square_count {
     var laddered = Yard { ..nearly, ladder: :standing(square) }
     if ends_well(farm, laddered) { return true }
@@ -90,7 +96,7 @@ fn Draft.add(edit self, farm: Farm, errand: Errand) {
 }
 
 // What a sensible player would try, with the times and places guessed. Returns none if it's
-// refused.
+// refused, or doesn't bring Maureen to the barn.
 fn draw_plan(edit rng: random.Rng, farm: Farm, bribes: Int) -> List<Errand>? {
   barn = farm.square(:barn)
   post = draw_square(edit rng, square => square != barn)
@@ -121,5 +127,6 @@ fn draw_plan(edit rng: random.Rng, farm: Farm, bribes: Int) -> List<Errand>? {
     return none
   }
 
-  draft.plan
+  // She can also win by running in from elsewhere, but that's too like luck to give as the answer.
+  if draft.now.yard.at(:maureen) == barn { draft.plan } else { none }
 }

@@ -7,6 +7,7 @@ test "a seed's farm is won by its plan, and lost by waiting" (seed: Int) {
   for errand in puzzle.plan { errand.run(puzzle.farm, edit planner) }
   expect planner.turn == 30
   expect morning.berths(puzzle.farm, planner.yard).last()?.perch == :weathervane
+  expect planner.yard.at(:maureen) == puzzle.farm.square(:barn)
 
   Errand.wait_until(30).run(puzzle.farm, edit idler)
   expect morning.ruler(puzzle.farm, idler.yard).hen != :maureen
@@ -36,6 +37,6 @@ test "a farm where Maureen walks up to the ladder by herself is too easy" {
 }
 
 test "a seed repeats its puzzle" {
-  expect Puzzle.for_seed(90) == Puzzle.for_seed(90)
-  expect Puzzle.for_seed(90).farm != Puzzle.for_seed(98).farm
+  expect Puzzle.for_seed(98) == Puzzle.for_seed(98)
+  expect Puzzle.for_seed(98).farm != Puzzle.for_seed(146).farm
 }
