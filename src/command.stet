@@ -144,6 +144,7 @@ fn usual_form(word: Str) -> Str {
     "get" | "grab" | "pick" | "lift" | "catch" => "take"
     "carry" | "drag" | "bring" | "push" | "shove" | "shoo" | "kick" | "pet" => "move"
     "set" | "place" => "put"
+    "lower" => "drop"
     "lean" | "prop" | "erect" => "raise"
     "lay" | "sprinkle" | "throw" | "spread" | "make" => "scatter"
     "persuade" | "send" | "convince" => "ask"

@@ -8,6 +8,7 @@ test order {
   "watch the goat"                        => :follow(:goat)
   "pick up the ladder"                    => :take_ladder
   "put the ladder down"                   => :drop_ladder
+  "lower ladder"                          => :drop_ladder
   "put up ladder"                         => :raise_ladder
   "move the ladder to the barn"           => :move_ladder(:place(:barn))
   "lean the ladder against the pear tree" => :move_ladder(:place(:orchard))

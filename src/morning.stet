@@ -36,7 +36,7 @@ pub type Refusal =
   | no_corn
   | ladder_elsewhere
   | ladder_in_hand
-  | ladder_not_in_hand
+  | ladder_already_down
   | ladder_already_up
   | out_of_earshot
   | out_of_sight
@@ -73,9 +73,9 @@ pub fn Morning.refusal(self, action: Action) -> Refusal? {
   match action {
     :walk(way) | :strew(way) if grid.neighbor(@you, way) is none => :fence
     :strew(_) | :scatter if @handfuls == 0 => :no_corn
-    :take_ladder | :raise_ladder if @ladder_square() != @you => :ladder_elsewhere
+    :take_ladder | :drop_ladder | :raise_ladder if @ladder_square() != @you => :ladder_elsewhere
     :take_ladder if @yard.ladder == :carried => :ladder_in_hand
-    :drop_ladder if @yard.ladder != :carried => :ladder_not_in_hand
+    :drop_ladder if @yard.ladder == :lying(@you) => :ladder_already_down
     :raise_ladder if @yard.ladder == :standing(@you) => :ladder_already_up
     :persuade(_) if not @sees(@yard.at(:astronomer)) => :out_of_earshot
     else => none

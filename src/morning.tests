@@ -12,6 +12,7 @@ expect clock(0) == "9:00" and clock(13) == "10:05" and clock(eclipse_turn) == "1
 test "the ladder is fetched, carried and raised" {
   expect played([:walk(:east), :take_ladder, :walk(:north)]).ladder_square() == 2
   expect played([:walk(:east), :raise_ladder]).yard.ladder == :standing(5)
+  expect played([:walk(:east), :raise_ladder, :drop_ladder]).yard.ladder == :lying(5)
   expect played([:walk(:east), :take_ladder, :walk(:north), :drop_ladder]).yard.ladder == :lying(2)
 }
 
@@ -20,7 +21,8 @@ test "what can't be done is refused" {
   expect played([:walk(:east), :strew(:east)]) fails :fence
   expect played([:take_ladder]) fails :ladder_elsewhere
   expect played([:raise_ladder]) fails :ladder_elsewhere
-  expect played([:drop_ladder]) fails :ladder_not_in_hand
+  expect played([:drop_ladder]) fails :ladder_elsewhere
+  expect played([:walk(:east), :drop_ladder]) fails :ladder_already_down
   expect played([:walk(:east), :take_ladder, :take_ladder]) fails :ladder_in_hand
   expect played([:walk(:east), :raise_ladder, :raise_ladder]) fails :ladder_already_up
   expect played([:persuade(8)]) fails :out_of_earshot

@@ -300,7 +300,7 @@ pub fn excuse(farm: Farm, now: Morning, refusal: Refusal) -> Text {
     :no_corn => "That would take more corn than you have, which is {handfuls(now)}."
     :ladder_elsewhere => "The ladder is in {named(farm, now.ladder_square())}, and you aren't."
     :ladder_in_hand => "You have the ladder. It's why you keep hitting things."
-    :ladder_not_in_hand => "You aren't holding the ladder."
+    :ladder_already_down => "The ladder is as down as it gets."
     :ladder_already_up => "The ladder is up already. Enjoy it while it lasts."
     :out_of_earshot => "Dr Pell is out of earshot. You need to be with him, or next door."
     :out_of_sight => "You can only follow someone who is here or next door."
