@@ -1,5 +1,6 @@
+import ./cast { Creature }
 import ./errand { Errand }
-import ./fixtures { sample_farm }
+import ./fixtures { drawn, sample_farm }
 import ./puzzle { Puzzle }
 
 fn ending_of(farm: Farm, plan: [Errand], outrages: Int = 0) -> Text {
@@ -35,4 +36,37 @@ test "a win has decrees, which remember the old ruler and the goat" {
   expect text.contains("II. {puzzle.farm.pecking_order[0].title}")
   expect text.contains("convicted on 2 counts")
   expect text.ends_with("You have won. ***")
+}
+
+test "waking highest wins, even on a hat" {
+  // The rivals pace by the low perches, and Maureen finishes in the Henhouse with Dr Pell.
+  var farm = sample_farm()
+  farm.rounds[Int(Creature.maureen)] = [6, 7]
+  farm.rounds[Int(Creature.astronomer)] = [6, 7]
+  farm.rounds[Int(Creature.augusta)] = [1, 4]
+  farm.rounds[Int(Creature.denise)] = [5, 4]
+  farm.rounds[Int(Creature.prudence)] = [3, 4]
+  farm.rounds[Int(Creature.philippa)] = [4, 1]
+  farm.rounds[Int(Creature.rooster)] = [1, 4]
+  text = ending_of(farm, [:wait_until(30)])
+  expect text.contains("walks up Dr Pell to his hat") and text.contains("It isn't the weathervane")
+  expect text.contains("1. Maureen Dr Pell's hat, 6 feet 2. Denise the scarecrow, 5 feet")
+  expect text.contains("government building") and text.ends_with("You have won. ***")
+}
+
+test "wherever the hens end up, the verdict is the one at the top of the list" (
+  seed: Int,
+  errands: [Errand],
+) {
+  farm = drawn(seed)
+  var now = Morning.new(farm), page = Page.new()
+  for errand in errands + [:wait_until(30)] {
+    errand.run(farm, edit now) catch _ {}
+  }
+
+  tell(edit page, farm, now, 0)
+  text = page.lines.join("\n")
+  highest = morning.berths(farm, now.yard).max_by(berth => berth.feet())?.hen else panic("no hens")
+  expect text.contains("1. {highest.title}") and text.contains("*** {highest.title} is in charge.")
+  expect text.contains("You have won.") == (highest == :maureen)
 }
