@@ -17,3 +17,23 @@
 5. Whoever slept higher ranks higher, and Maureen wins exactly when she slept highest.
 6. The same seed and the same commands always give the same morning.
 7. The heavens get one sentence.
+
+## Other rules
+The game's own RULES, and EXAMINE on each creature, give the habits and how bedtime works. Besides:
+- In a turn the player acts first. Then the creatures all move at once, and then whoever has come to
+  corn, a raised ladder or the telescope deals with it. That goes for the last turn too.
+- Of two temptations as near, a creature goes to the more northerly, and then the more westerly.
+- If several creatures reach corn together, the goat eats it, or else the senior hen, or else the
+  rooster. A heap goes in one meal, however many handfuls are in it.
+- The player sees their own place and those next door, and hears the goat's or the astronomer's
+  interference from anywhere.
+- A direction given to the astronomer is taken from where he is.
+- A wait is in minutes unless it says turns. It's rounded up to a turn, and ends at the eclipse.
+- A command that takes several turns is refused whole if it can't be done, but the eclipse may cut it
+  short. A line that's only partly understood does nothing.
+- A hen who can't get any perch sleeps on the ground, and ranks below those who did.
+- A farmyard isn't dealt if the ladder, the astronomer or one handful at the ladder's foot, put in
+  place on the last turn of an idle morning, would win it.
+- A seed is any 64-bit signed integer. NEW plays the next one.
+- UNDO and AGAIN keep the rounds that the notes have learned, but not the table of sightings.
+- The game ends on QUIT or at the end of input, with exit code 0, win or lose. Nothing is saved.
