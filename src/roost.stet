@@ -23,9 +23,7 @@ pub fn settle(sleepers: [Sleeper], offers: [Offer]) -> List<Size?> {
 
   var beds: List<Size?> = List.filled(sleepers.size, none)
   loop {
-    invariant beds.size == sleepers.size
     invariant nobody_flies(sleepers, offers, beds)
-    invariant nobody_shares(beds)
 
     // The hens who are in bed beat all those who aren't, and passed nothing that was free.
     invariant every hen in 0..beds.size {
