@@ -7,9 +7,17 @@ pub type Direction = north | east | south | west
 pub const square_count = 9
 pub const middle: Square = 4
 
+// For claims: rows count from the north, and columns from the west.
+pub spec fn row(square: Square) -> Int {
+  if square < 3 { 0 } else if square < 6 { 1 } else { 2 }
+}
+
+pub spec fn column(square: Square) -> Int { square - 3 * row(square) }
+
 // The number of steps between two squares. Nobody walks diagonally.
 pub fn distance(from: Square, to: Square) -> Distance {
   claim (result == 0) == (from == to)
+  claim result == (row(from) - row(to)).abs() + (column(from) - column(to)).abs()
 
   (from / 3 - to / 3).abs() + (from % 3 - to % 3).abs()
 }
@@ -17,12 +25,22 @@ pub fn distance(from: Square, to: Square) -> Distance {
 // Returns none at the fence.
 pub fn neighbor(from: Square, direction: Direction) -> Square? {
   claim if result is some(next) { distance(from, next) == 1 }
+  claim every other: Square { (result == other) == is_one_step(from, direction, other) }
 
   match direction {
     :north => if from >= 3 { from - 3 } else { none }
     :east => if from % 3 < 2 { from + 1 } else { none }
     :south => if from < 6 { from + 3 } else { none }
     :west => if from % 3 > 0 { from - 1 } else { none }
+  }
+}
+
+pub spec fn is_one_step(from: Square, direction: Direction, to: Square) -> Bool {
+  match direction {
+    :north => row(to) == row(from) - 1 and column(to) == column(from)
+    :east => row(to) == row(from) and column(to) == column(from) + 1
+    :south => row(to) == row(from) + 1 and column(to) == column(from)
+    :west => row(to) == row(from) and column(to) == column(from) - 1
   }
 }
 
@@ -38,6 +56,9 @@ pub fn heading(from: Square, to: Square) -> Direction? {
 pub fn step_toward(from: Square, to: Square) -> Square {
   claim if from == to { result == from } else { distance(from, result) == 1 }
   claim if from != to { distance(result, to) == distance(from, to) - 1 }
+
+  // East or west comes before north or south.
+  claim if column(from) != column(to) { row(result) == row(from) }
 
   direction = heading(from, to) else return from
   neighbor(from, direction) else panic("a heading never leads into the fence")
@@ -55,8 +76,22 @@ pub fn route(from: Square, to: Square) -> List<Direction> {
 }
 
 // From any square, you can see it and the ones next door.
-pub fn is_in_sight(from: Square, other: Square) -> Bool { distance(from, other) <= 1 }
+pub fn is_in_sight(from: Square, other: Square) -> Bool {
+  claim result == (other == from or Direction.all.any(way => is_one_step(from, way, other)))
+
+  distance(from, other) <= 1
+}
 
 expect distance(0, 8) == 4 and distance(2, 3) == 3
 expect neighbor(2, :east) is none and neighbor(2, :south) == 5
 expect route(6, 2) == [:east, :east, :north, :north] and route(4, 4).is_empty()
+
+test "a route goes the shortest way, and east or west before north or south" {
+  from: Square = each(0..square_count)
+  to: Square = each(0..square_count)
+  ways = route(from, to)
+  var at = from
+  for way in ways { at = neighbor(at, way) else panic("walked into the fence") }
+  expect at == to and ways.size == distance(from, to)
+  expect ways.map(way => way is :north | :south).is_sorted()
+}
