@@ -28,3 +28,18 @@ test "the map shows the places, their perches, you and the ladder" {
     "  +-----------------------+-----------------------+-----------------------+",
   ]
 }
+
+// If one of these changes, so must `habits`, which the yard is proved to follow.
+test "each creature is described with the habits that it has" {
+  (who, habit) = each(
+    (Creature.maureen, "go next door for corn, but not if another hen is standing on it"),
+    (:augusta, "She doesn't go to corn."),
+    (:denise, "She can smell corn two places away."),
+    (:prudence, "go next door for corn, but never into a place where Dr Pell has been asked"),
+    (:philippa, "wherever the rooster has just been, unless there's corn next door"),
+    (:rooster, "stops only for corn at his feet"),
+    (:goat, "will go next door for corn or a raised ladder"),
+    (:astronomer, "He takes down ladders, and takes advice."),
+  )
+  expect at_nine(:creature(who)).replace("\n", " ").contains(habit)
+}

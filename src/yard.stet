@@ -2,6 +2,7 @@
 import ./cast { Creature }
 import ./farm { Farm }
 import ./grid { Square }
+import ./habits
 
 pub type Ladder = lying(Square) | standing(Square) | carried
 
@@ -22,6 +23,9 @@ pub type Event =
   | ate_chart(at: Square)
 
 pub fn Yard.new(farm: Farm) -> Yard {
+  claim habits.is_left_alone(result)
+  claim every who: Creature { result.at(who) != habits.due_at(farm, result, who) }
+
   var walkers = [Walker { at: 0 }; cast.creature_count]
   for who in Creature.all { walkers[Int(who)].at = farm.round(who)[0] }
   Yard { walkers, ladder: :lying(farm.ladder) }
@@ -54,6 +58,9 @@ fn Yard.is_tempting(self, who: Creature, square: Square) -> Bool {
 
 // The nearest thing worth leaving the round for. Of two as near, it's the first in reading order.
 fn Yard.temptation(self, who: Creature) -> Square? {
+  claim if result is some(square) { habits.is_most_drawn_to(self, who, square) }
+  claim if result is none { not habits.is_tempted(self, who) }
+
   for steps in 0..=(try who.nose) {
     for square in 0..grid.square_count {
       if @is_tempting(who, square) and grid.distance(@at(who), square) == steps { return square }
@@ -64,6 +71,8 @@ fn Yard.temptation(self, who: Creature) -> Square? {
 }
 
 pub fn Yard.goal(self, farm: Farm, who: Creature) -> Square {
+  claim habits.is_making_for(farm, self, who, result)
+
   if @temptation(who) is some(square) { return square }
   if who == :astronomer and @post is some(post) { return post }
   if who == :philippa { return @at(:rooster) }
@@ -72,9 +81,16 @@ pub fn Yard.goal(self, farm: Farm, who: Creature) -> Square {
 
 // Where a creature's habits take it this turn.
 pub fn Yard.next_square(self, farm: Farm, who: Creature) -> Square {
+  claim result == habits.step_for(self, who, @goal(farm, who))
+
   // Nobody moves more than one place, and only fright or being there already stops anyone.
   claim grid.distance(@at(who), result) <= 1
   claim if result == @at(who) { who == :prudence or @goal(farm, who) == @at(who) }
+
+  // Left alone, nobody stands still who has somewhere to be.
+  claim if habits.is_left_alone(self) and result == @at(who) {
+    result == if who == :philippa { @at(:rooster) } else { habits.due_at(farm, self, who) }
+  }
 
   step = grid.step_toward(@at(who), @goal(farm, who))
   if who == :prudence and @has_telescope_at(step) { @at(who) } else { step }
@@ -84,6 +100,16 @@ pub fn Yard.next_square(self, farm: Farm, who: Creature) -> Square {
 pub fn Yard.tick(edit self, farm: Farm) -> List<Event> {
   // Every creature goes where its habits say.
   claim every who: Creature { @at(who) == (old self).next_square(farm, who) }
+
+  // A stop only counts once it's reached, so nobody skips one, and whoever is held up stays late.
+  claim every who: Creature {
+    @walkers[Int(who)].stops_made
+      == (old self).walkers[Int(who)].stops_made
+        + if @at(who) == habits.due_at(farm, old self, who) { 1 } else { 0 }
+  }
+
+  // Everyone always has somewhere else to be.
+  claim every who: Creature { @at(who) != habits.due_at(farm, self, who) }
 
   var walkers = @walkers
   for who in Creature.all {

@@ -104,3 +104,57 @@ test "Philippa goes to where the rooster was" {
   yard.walkers[Int(Creature.rooster)].at = 4
   expect yard.next_square(sample_farm(), :philippa) == 4
 }
+
+// How many steps the creature will go for corn, with nobody else near. It's none if it walks away
+// even from corn at its feet.
+fn reach_for_corn(who: Creature) -> Int? {
+  var farm = sample_farm(), reach: Int? = none
+  farm.rounds[Int(who)] = [0, 3]
+  for steps, square in [0, 1, 2, 5, 8] {
+    var yard = Yard { walkers: [Walker { at: 6 }; cast.creature_count], ladder: :carried }
+    yard.walkers[Int(who)].at = 0
+    yard.corn[square] = true
+    if yard.next_square(farm, who) == min(square, 1) { reach = steps }
+  }
+
+  reach
+}
+
+test reach_for_corn {
+  :maureen    => 1
+  :augusta    => 0
+  :denise     => 2
+  :prudence   => 1
+  :philippa   => 1
+  :rooster    => 0
+  :goat       => 1
+  :astronomer => none
+}
+
+test "only Maureen minds who is standing on the corn, and she only minds hens" {
+  other = each(Creature.all.filter(who => who != :maureen))
+  var yard = Yard { walkers: [Walker { at: 4 }; cast.creature_count], ladder: :carried }
+  yard.walkers[Int(other)].at = 1
+  yard.corn[1] = true
+  expect (yard.next_square(sample_farm(), :maureen) == 1)
+    == (other is :rooster | :goat | :astronomer)
+  expect [Creature.denise, :prudence, :philippa, :goat].all(
+    who => yard.next_square(sample_farm(), who) == 1
+  )
+}
+
+test "only the goat is drawn to a ladder, and only if it's up and next door" {
+  who = each(Creature.all)
+  var yard = Yard { walkers: [Walker { at: 4 }; cast.creature_count], ladder: :standing(3) }
+  expect (yard.temptation(who) == 3) == (who == :goat)
+  yard.ladder = each(Ladder.lying(3), :standing(0), :carried)
+  expect yard.temptation(who) is none
+}
+
+test "only Prudence minds the telescope, even with corn beside it" {
+  var yard = Yard { walkers: [Walker { at: 4 }; cast.creature_count], ladder: :carried, post: 1 }
+  yard.walkers[Int(Creature.astronomer)].at = 1
+  yard.corn[1] = true
+  who = each(Creature.maureen, :denise, :prudence, :philippa, :goat)
+  expect yard.next_square(sample_farm(), who) == if who == :prudence { 4 } else { 1 }
+}
