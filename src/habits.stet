@@ -2,10 +2,10 @@
 //
 // It repeats the code on purpose. It mustn't read the noses in `cast`, or call the code that it
 // judges, or else one slip would change both.
-import ./cast { Creature, Hen }
+import ./cast { Creature }
 import ./farm { Farm }
 import ./grid { Square, column, row }
-import ./yard { Yard }
+import ./yard { Event, Ladder, Yard }
 
 // Whether there's something in this square that the creature would leave its round for.
 pub spec fn is_drawn_to(yard: Yard, who: Creature, square: Square) -> Bool {
@@ -72,4 +72,53 @@ pub spec fn is_left_alone(yard: Yard) -> Bool {
   yard.post is none
     and yard.ladder is not :standing(_)
     and every square: Square { not yard.corn[square] }
+}
+
+// The goat eats, or else the senior hen, or else the rooster.
+pub spec fn eats_first(farm: Farm, yard: Yard, square: Square, who: Creature) -> Bool {
+  yard.at(who) == square and match who {
+    :goat => true
+    :astronomer => false
+    else => yard.at(:goat) != square and every rank, hen in farm.pecking_order {
+      if yard.at(hen.creature()) == square {
+        any senior in 0..=rank { farm.pecking_order[senior].creature() == who }
+      }
+    }
+  }
+}
+
+pub spec fn has_diner_in(farm: Farm, yard: Yard, square: Square) -> Bool {
+  yard.at(:goat) == square
+    or yard.at(:rooster) == square
+    or any hen in farm.pecking_order { yard.at(hen.creature()) == square }
+}
+
+// What's left of the player's work in `before`, once the creatures have come to where they are
+// in `after`. Nothing else touches it.
+pub spec fn is_undone(farm: Farm, before: Yard, after: Yard) -> Bool {
+  goat = after.at(:goat)
+  astronomer = after.at(:astronomer)
+  ladder: Ladder = match before.ladder {
+    :standing(square) if square == goat or square == astronomer => :lying(square)
+    else => before.ladder
+  }
+
+  after.ladder == ladder
+    and after.post
+      == (if before.post == astronomer and goat == astronomer { none } else { before.post })
+    and every square: Square {
+      after.corn[square] == (before.corn[square] and not has_diner_in(farm, after, square))
+    }
+}
+
+// Whether this is what happened between the two, so that nobody is blamed for another's deed.
+pub spec fn has_happened(farm: Farm, before: Yard, after: Yard, event: Event) -> Bool {
+  match event {
+    :ate(who, square) => before.corn[square] and eats_first(farm, after, square, who)
+    :felled_ladder(who, square) => before.ladder == :standing(square)
+      and after.at(who) == square
+      and who == if after.at(:goat) == square { Creature.goat } else { :astronomer }
+    :ate_chart(square) =>
+      before.post == square and after.at(:astronomer) == square and after.at(:goat) == square
+  }
 }

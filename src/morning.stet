@@ -2,6 +2,7 @@
 import ./cast { Creature }
 import ./farm { Farm }
 import ./grid { Direction, Square }
+import ./habits
 import ./roost { Berth, Offer, Sleeper }
 import ./yard { Event, Yard }
 
@@ -69,6 +70,19 @@ pub fn Morning.ladder_square(self) -> Square {
 }
 
 pub fn Morning.refusal(self, action: Action) -> Refusal? {
+  // An action is accepted exactly when there's time for it, and what it needs is at hand.
+  claim (result is none)
+    == (@turn < 30 and match action {
+      :wait => true
+      :walk(way) => grid.neighbor(@you, way) is not none
+      :strew(way) => grid.neighbor(@you, way) is not none and @handfuls > 0
+      :scatter => @handfuls > 0
+      :take_ladder => @yard.ladder == :lying(@you) or @yard.ladder == :standing(@you)
+      :drop_ladder => @yard.ladder == :carried or @yard.ladder == :standing(@you)
+      :raise_ladder => @yard.ladder == :carried or @yard.ladder == :lying(@you)
+      :persuade(_) => grid.distance(@you, @yard.at(:astronomer)) <= 1
+    })
+
   if @is_over() { return :too_late }
   match action {
     :walk(way) | :strew(way) if grid.neighbor(@you, way) is none => :fence
@@ -87,12 +101,20 @@ pub fn Morning.act(edit self, farm: Farm, action: Action) -> List<Event> {
   // Nothing hurries the eclipse or puts it off, and a refusal costs nothing.
   claim if succeeds { @turn == old @turn + 1 } else { identical(self, old self) }
   claim if old @turn == 30 { fails } else if action == :wait { succeeds }
+  claim fails == ((old self).refusal(action) is not none)
 
   // Wherever the player is, every creature follows its habits in the yard as the action left it.
   claim if succeeds {
     every who: Creature {
       @yard.at(who) == (old self).after(action).yard.next_square(farm, who)
     }
+  }
+
+  // The player's own deed stands, except for what the creatures then undo.
+  claim if succeeds {
+    @you == (old self).after(action).you
+      and @handfuls == (old self).after(action).handfuls
+      and habits.is_undone(farm, (old self).after(action).yard, @yard)
   }
 
   if @refusal(action) is some(reason) { fail reason }
@@ -105,6 +127,26 @@ pub fn Morning.act(edit self, farm: Farm, action: Action) -> List<Event> {
 pub fn Morning.after(self, action: Action) -> Morning {
   // The player never moves a creature by hand.
   claim result.yard.walkers == @yard.walkers
+
+  // Each action does its own job, and nothing else.
+  claim match action {
+    :walk(way) | :strew(way) => grid.is_one_step(@you, way, result.you)
+    else => result.you == @you
+  }
+
+  claim result.handfuls == @handfuls - if action is :scatter | :strew(_) { 1 } else { 0 }
+  claim every square: Square {
+    result.yard.corn[square]
+      == (@yard.corn[square] or (action is :scatter | :strew(_) and square == result.you))
+  }
+
+  claim result.yard.post == if action is :persuade(square) { square } else { @yard.post }
+  claim match action {
+    :take_ladder => result.yard.ladder == :carried
+    :drop_ladder => result.yard.ladder == :lying(@you)
+    :raise_ladder => result.yard.ladder == :standing(@you)
+    else => result.yard.ladder == @yard.ladder
+  }
 
   var next = self
   if action is :walk(way) | :strew(way) {

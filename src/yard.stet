@@ -111,6 +111,10 @@ pub fn Yard.tick(edit self, farm: Farm) -> List<Event> {
   // Everyone always has somewhere else to be.
   claim every who: Creature { @at(who) != habits.due_at(farm, self, who) }
 
+  // Then they deal with what they've come to, and each event names whoever did it.
+  claim habits.is_undone(farm, old self, self)
+  claim every event in result { habits.has_happened(farm, old self, self, event) }
+
   var walkers = @walkers
   for who in Creature.all {
     edit walker = walkers[Int(who)]
@@ -125,6 +129,8 @@ pub fn Yard.tick(edit self, farm: Farm) -> List<Event> {
 // Whoever has arrived at the player's work undoes it.
 fn Yard.interfere(edit self, farm: Farm) -> List<Event> {
   claim @walkers == old @walkers
+  claim habits.is_undone(farm, old self, self)
+  claim every event in result { habits.has_happened(farm, old self, self, event) }
 
   var events = List<Event>()
   for square in 0..grid.square_count {
@@ -151,6 +157,9 @@ fn Yard.interfere(edit self, farm: Farm) -> List<Event> {
 
 // The goat eats first, then the hens in their order, and the rooster only if he's alone.
 fn Yard.eater(self, farm: Farm, square: Square) -> Creature? {
+  claim (result is not none) == habits.has_diner_in(farm, self, square)
+  claim if result is some(who) { habits.eats_first(farm, self, square, who) }
+
   if @at(:goat) == square { return :goat }
   for hen in farm.pecking_order {
     if @at(hen.creature()) == square { return hen.creature() }

@@ -158,3 +158,39 @@ test "only Prudence minds the telescope, even with corn beside it" {
   who = each(Creature.maureen, :denise, :prudence, :philippa, :goat)
   expect yard.next_square(sample_farm(), who) == if who == :prudence { 4 } else { 1 }
 }
+
+test "a heap goes to the goat, or else the senior hen, or else the rooster" {
+  var farm = sample_farm()
+  farm.pecking_order = [:philippa, :denise, :augusta, :prudence, :maureen]
+  var yard = Yard { walkers: [Walker { at: 4 }; cast.creature_count], ladder: :carried }
+  for who in [Creature.goat, :philippa, :denise, :augusta, :prudence, :maureen, :rooster] {
+    yard.corn[4] = true
+    expect yard.interfere(farm) == [:ate(who, 4)] and not yard.corn[4]
+    yard.walkers[Int(who)].at = 0
+  }
+
+  // That leaves only Dr Pell.
+  yard.corn[4] = true
+  expect yard.interfere(farm).is_empty() and yard.corn[4]
+}
+
+test "whatever is undone in a turn has one event" (seed: Int, before: Yard) {
+  var yard = before
+  events = yard.interfere(drawn(seed))
+  expect events.filter_map(event => if event is :ate(_, at) { at } else { none })
+    == List.filled_by(grid.square_count, at => at).filter(at => before.corn[at] != yard.corn[at])
+  expect events.count(event => event is :felled_ladder(_, _))
+    == if before.ladder == yard.ladder { 0 } else { 1 }
+  expect events.count(event => event is :ate_chart(_))
+    == if before.post == yard.post { 0 } else { 1 }
+}
+
+test "a ladder that the goat and Dr Pell come to together is the goat's doing" {
+  var yard = Yard {
+    walkers: [Walker { at: 4 }; cast.creature_count],
+    ladder: :standing(4),
+    post: 4,
+  }
+
+  expect yard.interfere(sample_farm()) == [:felled_ladder(:goat, 4), :ate_chart(4)]
+}
