@@ -13,6 +13,10 @@ test "a hen in sight gives away her plans, and one out of sight doesn't" {
 
 test "a place says who can get onto its perch" {
   expect at_nine(:place(:dairy)).ends_with("3 feet up. Any hen can get onto it.")
+  expect at_nine(:place(:garden))
+    .ends_with("only Augusta, Denise, Prudence and Philippa can get onto it.")
+  expect at_nine(:place(:henhouse))
+    .ends_with("only Augusta, Prudence and Philippa can get onto it.")
   expect at_nine(:place(:orchard)).ends_with("only Philippa can get onto it.")
   expect at_nine(:place(:barn)).ends_with("No hen can get onto it without the ladder.")
 }
@@ -42,4 +46,26 @@ test "each creature is described with the habits that it has" {
     (:astronomer, "He takes down ladders, and takes advice."),
   )
   expect at_nine(:creature(who)).replace("\n", " ").contains(habit)
+}
+
+// The opening and EXAMINE spell some of these out in words, and `bedtime` relies on them.
+test "the heights and the flights are the ones that the game gives" {
+  var page = Page.new()
+  map(edit page, sample_farm(), Morning.new(sample_farm()))
+  text = page.lines.join(" ")
+  expect text.contains("Augusta 8, Denise 5, Prudence 8, Philippa 12 and Maureen 3.")
+  expect text.contains(
+    each(
+      "upturned bucket, 1 ft",
+      "rowing boat, 2 ft",
+      "milk churn, 3 ft",
+      "gatepost, 4 ft",
+      "scarecrow, 5 ft",
+      "tractor's cab, 7 ft",
+      "top perch, 8 ft",
+      "pear tree, 12 ft",
+      "weathervane, 30 ft",
+    )
+  )
+  expect at_nine(:creature(:astronomer)).contains("His hat is {cast.Perch.hat.feet} feet up")
 }

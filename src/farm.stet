@@ -16,7 +16,25 @@ pub data Farm {
   rounds: List<Round>,       // by creature, each beginning where that creature does
   pecking_order: List<Hen>,  // from the top
   ladder: Square,            // where it's lying at first
-} where places.size == grid.square_count and rounds.size == cast.creature_count
+}
+  where has_each_place_once(places)
+    and rounds.size == cast.creature_count
+    and is_old_order(pecking_order)
+
+fn has_each_place_once(places: [Place]) -> Bool {
+  places.size == grid.square_count
+    and Place.all.all(place => places.has(place))
+    and every a in 0..places.size {
+      every b in 0..a { places[a] != places[b] }
+    }
+}
+
+// Each of the five hens once, with Maureen last.
+fn is_old_order(hens: [Hen]) -> Bool {
+  hens.size == 5 and hens[4] == :maureen and every a in 0..hens.size {
+    every b in 0..a { hens[a] != hens[b] }
+  }
+}
 
 pub fn Farm.place(self, square: Square) -> Place { @places[square] }
 

@@ -22,3 +22,7 @@ test "a seed repeats its farm, and another seed gives another" {
 }
 
 expect is_round([0, 1]) and not is_round([0]) and not is_round([0, 1, 2]) and not is_round([2, 3])
+
+expect has_each_place_once(Place.all) and not has_each_place_once(Place.all[..8] + [:yard])
+expect is_old_order(Hen.all.reversed()) and not is_old_order(Hen.all)
+expect not is_old_order([:denise, :denise, :augusta, :prudence, :maureen])

@@ -1,5 +1,6 @@
 // A game in progress: the clock, what the player can do in a turn, and how it comes out.
-import ./cast { Creature }
+import ./bedtime
+import ./cast { Creature, Perch }
 import ./farm { Farm }
 import ./grid { Direction, Square }
 import ./habits
@@ -170,6 +171,15 @@ pub fn Morning.after(self, action: Action) -> Morning {
 
 // Every perch in the yard as it stands. Any hen can walk up the astronomer to his hat.
 pub fn offers(farm: Farm, yard: Yard) -> List<Offer> {
+  // Each perch is there once.
+  claim result.size == 10
+    and every bed, offer in result { offer_of(farm, yard, offer.perch) == bed }
+  claim every perch: Perch { result[offer_of(farm, yard, perch)].perch == perch }
+  claim every offer in result {
+    offer.at == bedtime.square_of(farm, yard, offer.perch)
+      and offer.has_ramp == (offer.perch == :hat or yard.ladder == :standing(offer.at))
+  }
+
   var found: List<Offer> = [Offer { perch: :hat, at: yard.at(:astronomer), has_ramp: true }]
   for at in 0..grid.square_count {
     found.push(Offer { perch: farm.place(at).perch, at, has_ramp: yard.ladder == :standing(at) })
@@ -178,15 +188,54 @@ pub fn offers(farm: Farm, yard: Yard) -> List<Offer> {
   found
 }
 
+spec fn offer_of(farm: Farm, yard: Yard, perch: Perch) -> Int {
+  if perch == :hat { 0 } else { bedtime.square_of(farm, yard, perch) + 1 }
+}
+
 // Where the hens would sleep if the light went now, in the old order.
 pub fn berths(farm: Farm, yard: Yard) -> List<Berth> {
+  // Every hen is there, nobody is on a perch that she couldn't get onto, and nobody shares.
+  claim result.size == 5 and every rank in 0..5 { result[rank].hen == farm.pecking_order[rank] }
+  claim every berth in result {
+    if berth.perch is some(perch) { bedtime.can_get_onto(farm, yard, berth.hen, perch) }
+  }
+
+  claim every a in 0..5 {
+    every b in 0..a {
+      result[a].perch is none or result[a].perch != result[b].perch
+    }
+  }
+
+  // A hen only misses a handier perch if another hen got there first.
+  claim every rank in 0..5 {
+    every perch: Perch {
+      if bedtime.would_prefer(farm, yard, result[rank], perch) {
+        bedtime.was_taken_first(farm, yard, result, rank, perch)
+      }
+    }
+  }
+
   perches = offers(farm, yard)
   sleepers = farm.pecking_order.map(hen => Sleeper { hen, at: yard.at(hen.creature()) })
   beds = roost.settle(sleepers, perches)
-  List.filled_by(sleepers.size, i => Berth {
+  slept = List.filled_by(sleepers.size, i => Berth {
     hen: sleepers[i].hen,
     perch: beds[i].map(bed => perches[bed].perch),
   })
+
+  // What `roost` says of each offer holds of its perch.
+  prove every rank in 0..5 {
+    every perch: Perch {
+      if bedtime.would_prefer(farm, yard, slept[rank], perch) {
+        bedtime.was_taken_first(farm, yard, slept, rank, perch)
+      }
+    }
+  } by {
+    spec bed = offer_of(farm, yard, perch)
+    bedtime.race_carries_over(farm, yard, sleepers, perches, beds, slept, rank, bed)
+  }
+
+  slept
 }
 
 // Who would be in charge if the light went now, and where she would wake.
@@ -194,6 +243,14 @@ pub fn ruler(farm: Farm, yard: Yard) -> Berth {
   // Nobody sleeps higher than she does.
   claim berths(farm, yard).has(result)
   claim every other in berths(farm, yard) { other.feet() <= result.feet() }
+
+  // There's never a tie for the top, so Maureen rules exactly when she slept highest.
+  claim every other in berths(farm, yard) {
+    other.hen == result.hen or other.feet() < result.feet()
+  }
+
+  // Nobody wakes on the weathervane without the ladder.
+  claim if result.perch == :weathervane { yard.ladder == :standing(farm.square(:barn)) }
 
   roost.new_order(berths(farm, yard)).first() else panic("a farm has hens")
 }

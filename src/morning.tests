@@ -1,4 +1,4 @@
-import ./cast { Hen, Perch }
+import ./cast { Hen }
 import ./fixtures { drawn, sample_farm }
 
 fn played(actions: [Action]) -> Morning {

@@ -100,7 +100,7 @@ spec fn nobody_shares(beds: [Size?]) -> Bool {
 }
 
 // If a hen could have had a handier bed than she got, another hen was there first.
-spec fn nobody_passes_a_bed(sleepers: [Sleeper], offers: [Offer], beds: [Size?]) -> Bool {
+pub spec fn nobody_passes_a_bed(sleepers: [Sleeper], offers: [Offer], beds: [Size?]) -> Bool {
   every hen in 0..beds.size {
     every bed in 0..offers.size {
       if can_reach(sleepers[hen], offers[bed])
@@ -119,7 +119,7 @@ spec fn is_handier(sleeper: Sleeper, offer: Offer, than: Offer) -> Bool {
 }
 
 // The bed's occupant was nearer to it, or as near and senior.
-spec fn was_beaten_to(
+pub spec fn was_beaten_to(
   sleepers: [Sleeper],
   offers: [Offer],
   beds: [Size?],
