@@ -1,6 +1,5 @@
-import ./cast { Creature }
 import ./errand { Errand }
-import ./fixtures { drawn, sample_farm }
+import ./fixtures { drawn, farm_won_on_the_hat, sample_farm }
 import ./puzzle { Puzzle }
 
 fn ending_of(farm: Farm, plan: [Errand], outrages: Int = 0) -> Text {
@@ -39,16 +38,7 @@ test "a win has decrees, which remember the old ruler and the goat" {
 }
 
 test "waking highest wins, even on a hat" {
-  // The rivals pace by the low perches, and Maureen finishes in the Henhouse with Dr Pell.
-  var farm = sample_farm()
-  farm.rounds[Int(Creature.maureen)] = [6, 7]
-  farm.rounds[Int(Creature.astronomer)] = [6, 7]
-  farm.rounds[Int(Creature.augusta)] = [1, 4]
-  farm.rounds[Int(Creature.denise)] = [5, 4]
-  farm.rounds[Int(Creature.prudence)] = [3, 4]
-  farm.rounds[Int(Creature.philippa)] = [4, 1]
-  farm.rounds[Int(Creature.rooster)] = [1, 4]
-  text = ending_of(farm, [:wait_until(30)])
+  text = ending_of(farm_won_on_the_hat(), [:wait_until(30)])
   expect text.contains("walks up Dr Pell to his hat") and text.contains("It isn't the weathervane")
   expect text.contains("1. Maureen Dr Pell's hat, 6 feet 2. Denise the scarecrow, 5 feet")
   expect text.contains("government building") and text.ends_with("You have won. ***")

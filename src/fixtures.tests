@@ -1,5 +1,6 @@
 // Farms for the other modules' tests.
 import random
+import ./cast { Creature }
 import ./farm { Farm }
 
 pub fn drawn(seed: Int) -> Farm {
@@ -26,4 +27,17 @@ pub fn sample_farm() -> Farm {
     pecking_order: [:augusta, :denise, :prudence, :philippa, :maureen],
     ladder: 5,
   }
+}
+
+// The rivals pace by the low perches, and Maureen finishes in the Henhouse with Dr Pell.
+pub fn farm_won_on_the_hat() -> Farm {
+  var farm = sample_farm()
+  farm.rounds[Int(Creature.maureen)] = [6, 7]
+  farm.rounds[Int(Creature.astronomer)] = [6, 7]
+  farm.rounds[Int(Creature.augusta)] = [1, 4]
+  farm.rounds[Int(Creature.denise)] = [5, 4]
+  farm.rounds[Int(Creature.prudence)] = [3, 4]
+  farm.rounds[Int(Creature.philippa)] = [4, 1]
+  farm.rounds[Int(Creature.rooster)] = [1, 4]
+  farm
 }

@@ -17,6 +17,7 @@ const plans_per_farm = 60
 pub type Puzzle { pub readonly farm: Farm, pub readonly plan: List<Errand> }
   claim wins(@farm, @plan)
   claim not is_won_by_waiting(@farm)
+  claim not is_too_easy(@farm)
 
 // Whether the plan is accepted to the end, and has Maureen wake in charge, on the weathervane.
 pub fn wins(farm: Farm, plan: [Errand]) -> Bool {

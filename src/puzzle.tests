@@ -1,4 +1,4 @@
-import ./fixtures { sample_farm }
+import ./fixtures { drawn, farm_won_on_the_hat, sample_farm }
 
 test "a seed's farm is won by its plan, and lost by waiting" (seed: Int) {
   set_time_limit(120s)
@@ -11,10 +11,15 @@ test "a seed's farm is won by its plan, and lost by waiting" (seed: Int) {
 
   Errand.wait_until(30).run(puzzle.farm, edit idler)
   expect morning.ruler(puzzle.farm, idler.yard).hen != :maureen
+  expect winning_tricks(puzzle.farm).is_empty()
 }
 
 test "the reserve is as good as any other" {
   expect wins(reserve.farm, reserve.plan) and not is_too_easy(reserve.farm)
+}
+
+test "a win on a lower perch isn't good enough for a plan" {
+  expect not wins(farm_won_on_the_hat(), [:wait_until(30)])
 }
 
 test "the check rejects a plan that's unfinished, refused or beaten" {
@@ -39,4 +44,48 @@ test "a farm where Maureen walks up to the ladder by herself is too easy" {
 test "a seed repeats its puzzle" {
   expect Puzzle.for_seed(98) == Puzzle.for_seed(98)
   expect Puzzle.for_seed(98).farm != Puzzle.for_seed(146).farm
+}
+
+type Trick = ladder | ladder_and_corn | astronomer
+
+// The tricks that would win in some square, after the game's own morning is waited through.
+fn winning_tricks(farm: Farm) -> List<Trick> {
+  var idler = Morning.new(farm)
+  Errand.wait_until(29).run(farm, edit idler)
+  var winners = List<Trick>()
+  for trick in Trick.all {
+    for square in 0..grid.square_count {
+      var yard = copy idler.yard
+      if trick is :ladder | :ladder_and_corn { yard.ladder = :standing(square) }
+      if trick is :ladder_and_corn { yard.corn[square] = true }
+      if trick is :astronomer {
+        yard.post = square
+        yard.walkers[Int(Creature.astronomer)].at = square
+      }
+
+      _ = yard.tick(farm)
+      if morning.ruler(farm, yard).hen == :maureen { winners.push_unique(trick) }
+    }
+  }
+
+  winners
+}
+
+test "a farm is too easy exactly when a last-turn trick wins it" (seed: Int) {
+  expect is_too_easy(drawn(seed)) == not winning_tricks(drawn(seed)).is_empty()
+}
+
+test "each trick by itself makes a farm too easy" {
+  (seed, trick) = each((10, Trick.ladder), (1, :ladder_and_corn), (20, :astronomer))
+  farm = drawn(seed)
+  expect winning_tricks(farm) == [trick] and not is_won_by_waiting(farm)
+  expect is_too_easy(farm)
+}
+
+test "a farm is won by waiting exactly when the game's own idle morning wins it" (seed: Int) {
+  // Few drawn farms are, so the other one is Maureen's win on the hat.
+  farm = each(drawn(seed), farm_won_on_the_hat())
+  var idler = Morning.new(farm)
+  Errand.wait_until(30).run(farm, edit idler)
+  expect is_won_by_waiting(farm) == (morning.ruler(farm, idler.yard).hen == :maureen)
 }
