@@ -33,7 +33,8 @@ The game's own RULES, and EXAMINE on each creature, give the habits and how bedt
   short. A line that's only partly understood does nothing.
 - A hen who can't get any perch sleeps on the ground, and ranks below those who did.
 - A farmyard isn't dealt if the ladder, the astronomer or one handful at the ladder's foot, put in
-  place on the last turn of an idle morning, would win it.
+  place on the last turn of an idle morning, would win it. Nor is it if a handful with no ladder up,
+  or a word with the astronomer, would win it on that turn.
 - A seed is any 64-bit signed integer. NEW plays the next one.
 - UNDO and AGAIN keep the rounds that the notes have learned, but not the table of sightings.
 - The game ends on QUIT or at the end of input, with exit code 0, win or lose. Nothing is saved.

@@ -18,6 +18,7 @@ pub type Puzzle { pub readonly farm: Farm, pub readonly plan: List<Errand> }
   claim wins(@farm, @plan)
   claim not is_won_by_waiting(@farm)
   claim not is_too_easy(@farm)
+  claim not is_won_by_a_last_nudge(@farm)
 
 // Whether the plan is accepted to the end, and has Maureen wake in charge, on the weathervane.
 pub fn wins(farm: Farm, plan: [Errand]) -> Bool {
@@ -56,7 +57,11 @@ fn attempt(edit rng: random.Rng) -> Puzzle? {
   for tried in 0..plans_per_farm {
     // Plans with fewer bribes come first, since they're easier to follow.
     plan = draw_plan(edit rng, farm, bribes: tried * 3 / plans_per_farm) else continue
-    if wins(farm, plan) { return Puzzle { farm, plan } }
+    if not wins(farm, plan) { continue }
+
+    // This seldom rules a farm out, so it's only asked of one that would be dealt.
+    if is_won_by_a_last_nudge(farm) { return none }
+    return Puzzle { farm, plan }
   }
 
   none
@@ -65,8 +70,7 @@ fn attempt(edit rng: random.Rng) -> Puzzle? {
 // Whether Maureen could win with no planning: by the ladder or the astronomer being put in the
 // right place at the last moment, or by one last handful at the foot of the ladder.
 fn is_too_easy(farm: Farm) -> Bool {
-  var nearly = Yard.new(farm)
-  for _ in 1..morning.eclipse_turn { _ = nearly.tick(farm) }
+  nearly = before_last_turn(farm)
   for square in 0..grid.square_count {
     var laddered = Yard { ..nearly, ladder: :standing(square) }
     if ends_well(farm, laddered) { return true }
@@ -79,6 +83,26 @@ fn is_too_easy(farm: Farm) -> Bool {
   }
 
   false
+}
+
+// Whether one handful with no ladder up, or one word with the astronomer, would win on the last
+// turn.
+fn is_won_by_a_last_nudge(farm: Farm) -> Bool {
+  nearly = before_last_turn(farm)
+  for square in 0..grid.square_count {
+    var fed = copy nearly
+    fed.corn[square] = true
+    if ends_well(farm, fed) or ends_well(farm, Yard { ..nearly, post: square }) { return true }
+  }
+
+  false
+}
+
+// The yard at 11:25, if the player has done nothing.
+fn before_last_turn(farm: Farm) -> Yard {
+  var yard = Yard.new(farm)
+  for _ in 1..morning.eclipse_turn { _ = yard.tick(farm) }
+  yard
 }
 
 fn ends_well(farm: Farm, nearly: Yard) -> Bool {

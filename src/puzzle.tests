@@ -1,3 +1,4 @@
+import ./morning { Action }
 import ./fixtures { drawn, farm_won_on_the_hat, sample_farm }
 
 test "a seed's farm is won by its plan, and lost by waiting" (seed: Int) {
@@ -11,7 +12,7 @@ test "a seed's farm is won by its plan, and lost by waiting" (seed: Int) {
 
   Errand.wait_until(30).run(puzzle.farm, edit idler)
   expect morning.ruler(puzzle.farm, idler.yard).hen != :maureen
-  expect winning_tricks(puzzle.farm).is_empty()
+  expect winning_tricks(puzzle.farm).is_empty() and winning_last_actions(puzzle.farm).is_empty()
 }
 
 test "the reserve is as good as any other" {
@@ -88,4 +89,36 @@ test "a farm is won by waiting exactly when the game's own idle morning wins it"
   var idler = Morning.new(farm)
   Errand.wait_until(30).run(farm, edit idler)
   expect is_won_by_waiting(farm) == (morning.ruler(farm, idler.yard).hen == :maureen)
+}
+
+// The actions that win at 11:25, for a player who has only carried the ladder about.
+fn winning_last_actions(farm: Farm) -> List<Action> {
+  actions = [Action.wait, :scatter, :drop_ladder, :raise_ladder]
+    + List.filled_by(grid.square_count, square => Action.persuade(square))
+  var winners = List<Action>()
+  for square in 0..grid.square_count {
+    var draft = Draft { now: Morning.new(farm) }
+    for errand in [Errand.go(farm.ladder), :once(:take_ladder), :go(square), :wait_until(29)] {
+      draft.add(farm, errand)
+    }
+
+    for action in actions {
+      var now = copy draft.now
+      _ = now.act(farm, action) catch _ { continue }
+      if morning.ruler(farm, now.yard).hen == :maureen { winners.push_unique(action) }
+    }
+  }
+
+  winners
+}
+
+test "one handful, or one word with the astronomer, is a nudge" {
+  (seed, action) = each((2081, Action.scatter), (33, :persuade(1)))
+  expect winning_last_actions(drawn(seed)) == [action] and is_won_by_a_last_nudge(drawn(seed))
+}
+
+// These once dealt farmyards that a handful in the Orchard at 11:25 would win.
+test "no last action wins farmyard 406 or 1483" {
+  set_time_limit(120s)
+  expect winning_last_actions(Puzzle.for_seed(each(406, 1483)).farm).is_empty()
 }
