@@ -1,4 +1,4 @@
-import ./fixtures { sample_farm }
+import ./fixtures { drawn, sample_farm }
 
 fn at_nine(thing: Thing) -> Text {
   describe(sample_farm(), Morning.new(sample_farm()), Notebook.new(), thing)
@@ -68,4 +68,17 @@ test "the heights and the flights are the ones that the game gives" {
     )
   )
   expect at_nine(:creature(:astronomer)).contains("His hat is {cast.Perch.hat.feet} feet up")
+}
+
+test "only a creature in sight gives away where it is, or where she'd sleep" (
+  seed: Int,
+  now: Morning,
+) {
+  farm = drawn(seed)
+  for who in Creature.all {
+    text = describe(farm, now, Notebook.new(), :creature(who))
+    is_seen = grid.distance(now.you, now.yard.at(who)) <= 1 and not now.is_over()
+    expect text.contains(" is in the ") == is_seen
+    expect text.contains("she'd sleep on") == (is_seen and who.hen() is not none)
+  }
 }

@@ -4,6 +4,7 @@ import ./farm { Farm }
 import ./grid { Direction, Square }
 import ./morning { Action, Morning, Refusal, Turn }
 import ./page { Page, capitalized, in_words }
+import ./roost { Berth }
 import ./yard { Event }
 
 // From eleven o'clock, the hens start looking for somewhere to sleep.
@@ -65,7 +66,9 @@ pub fn survey(edit page: Page, farm: Farm, now: Morning) {
   if now.turn >= uneasy_turn { sidelong_looks(edit page, farm, now) }
 }
 
-pub fn contents(now: Morning, square: Square) -> Text {
+fn contents(now: Morning, square: Square) -> Text {
+  proved require now.sees(square)
+
   var things: List<Text> = now.yard.creatures_at(square).map(who => "{who.title}")
   if now.yard.has_telescope_at(square) { things.push("the telescope") }
   if now.yard.ladder == :lying(square) { things.push("the ladder (down)") }
@@ -76,13 +79,25 @@ pub fn contents(now: Morning, square: Square) -> Text {
 
 fn sidelong_looks(edit page: Page, farm: Farm, now: Morning) {
   var looks = List<Text>()
-  for berth in morning.berths(farm, now.yard) {
-    if not now.sees(now.yard.at(berth.hen.creature())) { continue }
+  for berth in berths_in_sight(farm, now) {
     verb = if looks.is_empty() { " has her eye" } else { "" }
     looks.push("{berth.hen.title}{verb} on {berth.title()}")
   }
 
   if not looks.is_empty() { page.say("{in_words(looks)}.") }
+}
+
+// Where each hen that the player can see would sleep.
+fn berths_in_sight(farm: Farm, now: Morning) -> List<Berth> {
+  claim every berth in result {
+    grid.distance(now.you, now.yard.at(berth.hen.creature())) <= 1
+  }
+
+  claim every berth in morning.berths(farm, now.yard) {
+    if now.sees(now.yard.at(berth.hen.creature())) { result.has(berth) }
+  }
+
+  morning.berths(farm, now.yard).filter(berth => now.sees(now.yard.at(berth.hen.creature())))
 }
 
 // One turn as it was played.
@@ -184,6 +199,9 @@ table gait(who: Creature) -> Str {
 
 // Returns none for what can't be seen or heard.
 fn Scene.report(self, farm: Farm, event: Event) -> Text? {
+  // A meal is told exactly when it's here or next door, and interference from anywhere.
+  claim (result is none) == (event is :ate(_, at) and grid.distance(@after.you, at) > 1)
+
   match event {
     :ate(who, at) if @after.sees(at) => @meal(who, at, named(farm, at))
     :ate(_, _) => none
@@ -198,7 +216,24 @@ fn Scene.report(self, farm: Farm, event: Event) -> Text? {
   }
 }
 
+// What's only heard doesn't give away who did it, or where.
+pub proof fn sounds_give_nothing_away(
+  scene: Scene,
+  farm: Farm,
+  who: Creature,
+  other: Creature,
+  at: Square,
+  elsewhere: Square,
+) {
+  require not scene.after.sees(at) and not scene.after.sees(elsewhere)
+  claim scene.report(farm, :felled_ladder(who, at))
+    == scene.report(farm, :felled_ladder(other, elsewhere))
+  claim scene.report(farm, :ate_chart(at)) == scene.report(farm, :ate_chart(elsewhere))
+}
+
 fn Scene.meal(self, who: Creature, at: Square, place: Str) -> Text {
+  proved require @after.sees(at)
+
   corn = if at == @after.you { "the corn" } else { "the corn in {place}" }
   if who != :maureen and @after.yard.at(:maureen) == at {
     return "{capitalized(who.title)} shoves Maureen aside and eats {corn}."

@@ -1,4 +1,4 @@
-import ./fixtures { sample_farm }
+import ./fixtures { drawn, sample_farm }
 
 // How the last of these actions is told.
 fn told(actions: [Action]) -> Text {
@@ -42,4 +42,97 @@ test "creatures who go the same way share a sentence" {
   expect told([:walk(:east)]).contains("Denise barrels in from the Shed.")
   expect told([:walk(:east), :walk(:south)])
     .contains("Maureen and the rooster come along with you.")
+}
+
+fn waited(turns: Int) -> Morning {
+  var now = Morning.new(sample_farm())
+  for _ in 0..turns { _ = now.act(sample_farm(), :wait) }
+  now
+}
+
+fn surveyed(farm: Farm, now: Morning) -> Text {
+  var page = Page.new()
+  survey(edit page, farm, now)
+  page.lines.join(" ").words().list().join(" ")
+}
+
+// The creatures that a text names, other than in the set phrases that say nothing of where they
+// are.
+fn named_in(text: Str) -> List<Creature> {
+  var rest = text.lower_ascii()
+  for phrase in [
+    "so has augusta",
+    "round for the rooster",
+    "the rooster's footprints",
+    "pell's hat",
+  ] {
+    rest = rest.replace(phrase, "")
+  }
+
+  Creature.all.filter(who => rest.contains(who.title.lower_ascii()))
+}
+
+test "from eleven, the hens in sight show where they'd sleep, and the others don't" {
+  expect not surveyed(sample_farm(), waited(23)).contains("has her eye")
+  expect surveyed(sample_farm(), waited(24)).ends_with(
+    "Prudence has her eye on the milk churn, Philippa on the rowing boat "
+      + "and Maureen on the upturned bucket."
+  )
+}
+
+test "a survey names exactly those who are in sight" (seed: Int, now: Morning) {
+  expect named_in(surveyed(drawn(seed), now))
+    == Creature.all.filter(who => grid.distance(now.you, now.yard.at(who)) <= 1)
+}
+
+test "a turn names nobody who was out of sight throughout" (seed: Int, actions: [Action]) {
+  farm = drawn(seed)
+  var now = Morning.new(farm)
+  for action in actions + List.filled(30, Action.wait) {
+    before = now
+    events = now.act(farm, action) catch _ { continue }
+    var page = Page.new()
+    Scene { before, action, events, after: now }.tell(edit page, farm, is_brief: false)
+    for who in named_in(page.lines.join(" ")) {
+      expect before.sees(before.yard.at(who)) or now.sees(now.yard.at(who))
+    }
+  }
+}
+
+// How an event is told to someone in the Yard, from where the Pond (1) is in sight and the Barn (0)
+// isn't.
+fn reported(event: Event) -> Text {
+  scene = Scene { before: waited(0), action: :wait, events: [event], after: waited(1) }
+  var page = Page.new()
+  scene.tell(edit page, sample_farm(), is_brief: true)
+  page.lines.join(" ").trim().trim_prefix("9:05. ")
+}
+
+test reported {
+  :ate(:denise, 4)               => "Denise inhales the corn."
+  :ate(:denise, 1)               => "Denise inhales the corn in the Pond."
+  :ate(:denise, 5)               => "Denise shoves Maureen aside and eats the corn in the Garden."
+  :ate(:denise, 0)               => ""
+  :ate(:goat, 0)                 => ""
+  :felled_ladder(:goat, 1)       => "The goat leans on the ladder until it is lying down."
+  :felled_ladder(:astronomer, 1) => "Dr Pell finds a ladder in his view, apologises to it, and takes it down."
+  :felled_ladder(:goat, 0)       => "From out of sight comes the sound of a ladder ceasing to be up."
+  :felled_ladder(:astronomer, 0) => "From out of sight comes the sound of a ladder ceasing to be up."
+  :ate_chart(1)                  => "The goat eats one of Dr Pell's charts. Dr Pell packs up and starts back toward the Barn."
+  :ate_chart(0)                  => "Somewhere, an educated voice says, \"Give that back.\""
+}
+
+test "Prudence is only said to balk at the telescope if she does, and is seen to" (seed: Int) {
+  farm = drawn(seed)
+  var now = Morning.new(farm)
+  post: Square = each(0..grid.square_count)
+  while not now.is_over() {
+    before = now
+    action: Action = if now.refusal(:persuade(post)) is none { :persuade(post) } else { :wait }
+    events = now.act(farm, action)
+    said = Scene { before, action, events, after: now }.traffic(farm).join(" ")
+    her = now.yard.at(:prudence)
+    expect said.contains("thinks better of it")
+      == (her == before.yard.at(:prudence) and now.sees(her))
+  }
 }

@@ -10,6 +10,13 @@ pub type Notebook { stops: Set<(Creature, Int)> = Set() }
 pub fn Notebook.new() -> Notebook { Notebook {} }
 
 pub fn Notebook.observe(edit self, farm: Farm, now: Morning) {
+  // Nothing is forgotten, and a stop is only learned by seeing the creature at it.
+  claim every seen in old @stops { @stops.has(seen) }
+  claim every seen in @stops {
+    (old @stops).has(seen)
+      or (now.sees(now.yard.at(seen.0)) and farm.round(seen.0).get(seen.1) == now.yard.at(seen.0))
+  }
+
   for who in Creature.all {
     walker = now.yard.walkers[Int(who)]
     stop = walker.stops_made % farm.round(who).size
