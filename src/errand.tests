@@ -19,8 +19,15 @@ test "a trail takes a handful for each place entered, and isn't begun without en
   expect after([:lay_trail(1), :lay_trail(7), :once(:scatter), :lay_trail(0)]) fails :no_corn
 }
 
+test "a trail that's too long isn't begun" {
+  now = after([:lay_trail(0), :lay_trail(2), :once(:scatter)])
+  expect now.handfuls == 1 and Errand.lay_trail(5).actions(now) == [:strew(:south)]
+  expect Errand.lay_trail(8).actions(now) fails :no_corn
+}
+
 test "an errand that's done already is refused" {
   expect after([:go(4)]) fails :nothing_to_do
+  expect after([:go(5), :move_ladder(2), :move_ladder(2)]) fails :nothing_to_do
   expect after([:wait_until(3), :wait_until(2)]) fails :nothing_to_do
 }
 
@@ -40,5 +47,21 @@ test "an errand is done or refused, never half of each" (seed: Int, errands: [Er
     }
 
     expect now.turn > before.turn
+  }
+}
+
+test "from any state, an errand that's accepted is done, or lasts until the eclipse" (
+  seed: Int,
+  start: Morning,
+  errand: Errand,
+) {
+  actions = errand.actions(start) catch _ { return }
+  var now = start
+  for action in actions { _ = now.act(drawn(seed), action) }
+  expect now.is_over() or match errand {
+    :once(action) => actions == [action]
+    :go(to) | :lay_trail(to) => now.you == to
+    :move_ladder(to) => now.you == to and actions.last() == :raise_ladder
+    :wait_until(turn) => now.turn == turn
   }
 }

@@ -131,6 +131,29 @@ fn is_outrage(event: Event) -> Bool {
 }
 
 fn errand_for(farm: Farm, now: Morning, order: Order) -> Errand {
+  // A direction for the astronomer is taken from where he is, and he goes if he can hear and
+  // there's no fence. "Here" is where the player is.
+  claim if order is :persuade(:way(way))
+      and not now.is_over()
+      and now.sees(now.yard.at(:astronomer)) {
+    if grid.neighbor(now.yard.at(:astronomer), way) is some(post) {
+      succeeds and result == :once(:persuade(post))
+    } else {
+      fails
+    }
+  }
+
+  claim if succeeds and order == :persuade(:here) { result == :once(:persuade(now.you)) }
+
+  // A wait is rounded up to a turn, and ends at the eclipse.
+  claim if order is :wait(minutes) and not now.is_over() {
+    succeeds and result is :wait_until(turn) and is_first_turn_from(turn, now.turn * 5 + minutes)
+  }
+
+  claim if succeeds and order is :wait_until(minute) {
+    result is :wait_until(turn) and is_first_turn_from(turn, minute - 9 * 60)
+  }
+
   if now.is_over() { fail Refusal.too_late }
   match order {
     :go(target) => :go(square_of(farm, now, target, from: now.you))
@@ -161,6 +184,11 @@ fn errand_for(farm: Farm, now: Morning, order: Order) -> Errand {
     }
     :wait_for_eclipse => :wait_until(morning.eclipse_turn)
   }
+}
+
+// Whether the turn is the first that's at least this many minutes after nine, or else the last.
+spec fn is_first_turn_from(turn: Int, minutes: Int) -> Bool {
+  (turn - 1) * 5 < minutes and (minutes <= turn * 5 or turn == 30)
 }
 
 // A direction is taken from wherever `from` is.

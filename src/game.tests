@@ -1,3 +1,6 @@
+import ./fixtures { sample_farm }
+import ./grid { Direction }
+
 // Seed 98 is found at the first try, which keeps these tests quick.
 fn new_game(seed: Int = 98) -> Game {
   var page = Page.new()
@@ -50,6 +53,44 @@ test "a walk to a far place is told a step at a time" {
   expect game.reply_to("north").contains("fence")
   text = game.reply_to("go to {game.puzzle.farm.place(8).name}")
   expect text.contains("9:10. You walk east") and text.contains("9:20. You walk south")
+}
+
+// In farmyard 98, the Barn is north of the Yard, where the player and Dr Pell begin.
+test "a direction for Dr Pell is taken from where he is, and 'here' is where you are" {
+  var game = new_game()
+  (line, post) = each(
+    ("ask pell to go east", 2),
+    ("ask pell to go south", 4),
+    ("ask pell to go west", 0),
+    ("pell, come here", 4),
+    ("ask pell to stand in the shed", 5),
+  )
+  _ = game.reply_to(line)
+  expect game.now().yard.post == post
+}
+
+test "Dr Pell won't be sent through the fence, even if your own way is clear" {
+  var game = new_game()
+  expect game.reply_to("ask pell to go north").contains("fence") and game.now().turn == 0
+}
+
+test "any other direction is taken from where you are" {
+  farm = sample_farm()
+  now = Morning.new(farm)
+  expect errand_for(farm, now, :go(:way(:east))) == :go(5)
+  expect errand_for(farm, now, :move_ladder(:way(:south))) == :move_ladder(7)
+  expect errand_for(farm, now, :lay_trail(:way(:west))) == :lay_trail(3)
+  expect errand_for(farm, now, :lay_trail(:here)) == :once(:scatter)
+}
+
+test "a refusal doesn't give away where someone out of sight is" {
+  // Dr Pell is in the north-west corner, by two fences.
+  farm = sample_farm()
+  now = Morning.new(farm)
+  expect errand_for(farm, now, :persuade(:way(each(Direction.all)))) fails :out_of_earshot
+  expect errand_for(farm, now, :follow(:astronomer)) fails :out_of_sight
+  var game = new_game()
+  expect game.reply_to(each("talk to goat", "take goat")) == "You can't see the goat from here."
 }
 
 test "following someone keeps them in sight" {

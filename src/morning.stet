@@ -51,6 +51,8 @@ pub type Morning {
   pub readonly handfuls: Handfuls,
   pub readonly yard: Yard,
 }
+  // Nobody gets ahead of the clock.
+  claim every walker in @yard.walkers { walker.stops_made <= @turn }
 
 pub fn Morning.new(farm: Farm) -> Morning {
   claim result.turn == 0
