@@ -25,11 +25,15 @@ pub type Game {
   command_starts: List<Turn> = [],  // when each command that took time began
   next_hint: Hint = :aim,
 }
+  // There's one scene for each turn, which is what lets UNDO cut them off by the clock.
+  claim every i, scene in @scenes { scene.before.turn == i and scene.after.turn == i + 1 }
 
 // What the program does after a reply.
 pub type Next = carry_on | quit
 
-pub fn Game.start(seed: Int, edit page: Page) -> Game {
+// Neither this nor `answer` can use a clock, a random number or anything else from outside, so the
+// same seed and the same lines always give the same morning.
+pub fn Game.start(seed: Int, edit page: Page) -> Game uses nothing {
   var game = Game { seed, puzzle: Puzzle.for_seed(seed), notebook: Notebook.new() }
   game.notebook.observe(game.puzzle.farm, game.now())
   narrator.opening(edit page, game.puzzle.farm, seed)
@@ -39,7 +43,12 @@ pub fn Game.start(seed: Int, edit page: Page) -> Game {
 
 fn Game.now(self) -> Morning { @scenes.last()?.after else Morning.new(@puzzle.farm) }
 
-pub fn Game.answer(edit self, line: Str, edit page: Page) -> Next {
+pub fn Game.answer(edit self, line: Str, edit page: Page) -> Next uses nothing {
+  // Looking, thinking and mistyping cost no time, and leave the farmyard as it was.
+  claim if command.parse(line) is none | some(:query(_) | :hint | :quit) {
+    identical(@scenes, old @scenes) and identical(@puzzle, old @puzzle)
+  }
+
   if line.is_blank() { return :carry_on }
   asked = command.parse(line) else {
     page.say("The narrator doesn't follow, and no time passes. HELP lists the commands.")
@@ -99,6 +108,10 @@ fn Game.reply(self, query: Query, edit page: Page) {
 }
 
 fn Game.obey(edit self, order: Order, edit page: Page) {
+  // The eclipse is told once, by the order that brings the clock to 11:30.
+  claim before ending.tell(_, _, then, _) { then.turn == 30 }
+  claim ending.tell.calls.size == if (old @scenes).size < 30 and @scenes.size == 30 { 1 } else { 0 }
+
   farm = @puzzle.farm
   var now = @now()
   actions = errand_for(farm, now, order).actions(now) catch refusal {

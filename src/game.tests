@@ -128,6 +128,27 @@ test "new goes on to the next farmyard" {
   expect game.reply_to("new").contains("Farmyard 98") and game == new_game(98)
 }
 
+test "new forgets the notes and the hints, and wraps round after the last seed" {
+  set_time_limit(120s)
+  var game = Game { ..new_game(), seed: Int.max_value() }
+  for line in ["hint", "wait 60", "new"] { _ = game.reply_to(line) }
+  expect game == new_game(Int.min_value())
+}
+
+test "undo and again take back the sightings, but not the rounds that were learned" {
+  var game = new_game()
+  at_nine = game.reply_to("notes")
+  _ = game.reply_to("wait 60")
+  (sightings, some(rounds)) =
+    game.reply_to("notes").cut_text("Their rounds") else panic("no rounds")
+  expect sightings.contains("9:00 ") and sightings.contains("10:00 ")
+  expect not at_nine.ends_with(rounds)
+
+  _ = game.reply_to(each("undo", "again"))
+  notes = game.reply_to("notes")
+  expect notes.contains("9:00 ") and not notes.contains("9:05") and notes.ends_with(rounds)
+}
+
 test "typing in the solution wins" (seed: Int) {
   set_time_limit(120s)
   var game = new_game(seed), page = Page.new()
@@ -183,4 +204,25 @@ test "whatever is typed, the eclipse comes once, at 11:30" (lines: [Line]) {
   }
 
   expect game.now().is_over() or game.reply_to("wait until 11:30").count("The moon closes") == 1
+}
+
+test "undo goes back through the commands that took time, one at a time" (lines: [Line]) {
+  var game = new_game(), earlier = List<Morning>()
+  for line in lines {
+    before = game.now()
+    _ = game.reply_to(line.text)
+    if line == :undo {
+      expect game.now() == (earlier.pop() else before)
+    } else if game.now() != before {
+      earlier.push(before)
+    }
+  }
+}
+
+test "after the eclipse, no order changes anything" {
+  var game = new_game()
+  _ = game.reply_to("wait until 11:30")
+  ended = game
+  line = each(Line.all.filter(line => line is not :undo | :notes | :examine | :map))
+  expect game.reply_to(line.text).starts_with("It is Wednesday") and game == ended
 }
