@@ -13,6 +13,25 @@ test "a morning runs from the opening to Wednesday" with scenarios {
   })
 }
 
+test "README's example wins farmyard 1" with scenarios {
+  set_time_limit(120s)
+  commands = """
+    go to the dairy
+    take the ladder
+    go to the barn
+    persuade the astronomer to stand in the orchard
+    wait until 11:15
+    raise the ladder
+    go to the yard
+    lay a trail of corn to the barn
+    """
+  with_tool(() => {
+    run = run_command("1", input: commands)
+    expect run.exit_code == 0 and run.stdout.contains("1. Maureen   the weathervane, 30 feet")
+    expect run.stdout.contains("You have won.")
+  })
+}
+
 test "nothing is read after quit" with scenarios {
   with_tool(() => {
     expect run_command("98", input: "quit\nnorth\n") == run_command("98", input: "")

@@ -1,0 +1,59 @@
+import ./command { Order }
+import ./fixtures { sample_farm }
+import ./grid { Direction, Square }
+import ./morning { Turn }
+
+test "the hints give what the plan does, at the time on the clock when it's typed" {
+  // These seeds are found quickly, and their plans have no, one and two handfuls before the ladder.
+  (seed, bribes) = each((98, 0), (141, 1), (304, 2))
+  puzzle = Puzzle.for_seed(seed)
+  var now = Morning.new(puzzle.farm), deeds = List<Text>(), posts = List<Text>()
+  for errand in puzzle.plan {
+    time = morning.clock(now.turn)
+    here = puzzle.farm.place(now.you).title
+    errand.run(puzzle.farm, edit now)
+    match errand {
+      :once(:scatter) => deeds.push("scatter corn in the {here} when it's {time}")
+      :once(:raise_ladder) => deeds.push("raise the ladder when it's {time}")
+      :once(:persuade(post)) => posts.push(puzzle.farm.place(post).title)
+      else => {}
+    }
+  }
+
+  expect deeds[bribes].starts_with("raise")
+  expect Hint.timing.text(puzzle)
+    == "That way, you {in_words(deeds[..bribes + 1])}. (SOLUTION has the rest.)"
+  expect posts is [post] and Hint.astronomer.text(puzzle).contains("Dr Pell sent to the {post}.")
+}
+
+fn read_back(errand: Errand) -> Order? {
+  if command.parse(as_typed(sample_farm(), errand)) is some(:order(order)) { order } else { none }
+}
+
+test "a solution's line is read as what it stands for, whatever the place" {
+  square: Square = each(0..grid.square_count)
+  place = sample_farm().place(square)
+  expect read_back(:go(square)) == :go(:place(place))
+  expect read_back(:lay_trail(square)) == :lay_trail(:place(place))
+  expect read_back(:move_ladder(square)) == :move_ladder(:place(place))
+  expect read_back(:once(:persuade(square))) == :persuade(:place(place))
+}
+
+test "a solution's wait is read as the same time" {
+  turn: Turn = each(0..=30)
+  expect read_back(:wait_until(turn)) == :wait_until(9 * 60 + 5 * turn)
+}
+
+test "a solution's step is read as the same direction" {
+  way = each(Direction.all)
+  expect read_back(:once(:walk(way))) == :go(:way(way))
+  expect read_back(:once(:strew(way))) == :lay_trail(:way(way))
+}
+
+test read_back {
+  :once(:wait)         => :wait(5)
+  :once(:scatter)      => :scatter
+  :once(:take_ladder)  => :take_ladder
+  :once(:drop_ladder)  => :drop_ladder
+  :once(:raise_ladder) => :raise_ladder
+}
