@@ -1,6 +1,8 @@
+import ./cast { Creature, Perch }
 import ./errand { Errand }
 import ./fixtures { drawn, farm_won_on_the_hat, sample_farm }
 import ./puzzle { Puzzle }
+import ./yard { Ladder }
 
 fn ending_of(farm: Farm, plan: [Errand], outrages: Int = 0) -> Text {
   var now = Morning.new(farm), page = Page.new()
@@ -11,6 +13,7 @@ fn ending_of(farm: Farm, plan: [Errand], outrages: Int = 0) -> Text {
 
 test "the heavens get one sentence, and then it's back to the poultry" {
   expect heavens.count(".") == 1 and heavens.ends_with(".")
+  expect not heavens.has('!') and not heavens.has('?')
   expect ending_of(sample_farm(), [:wait_until(30)])
     .starts_with("{heavens.replace("\n", " ")} Anyway, the hens.")
 }
@@ -59,4 +62,52 @@ test "wherever the hens end up, the verdict is the one at the top of the list" (
   highest = morning.berths(farm, now.yard).max_by(berth => berth.feet())?.hen else panic("no hens")
   expect text.contains("1. {highest.title}") and text.contains("*** {highest.title} is in charge.")
   expect text.contains("You have won.") == (highest == :maureen)
+}
+
+test "from any yard, the hens are listed by height, and Maureen wins just if she's above them all" (
+  seed: Int,
+  start: Morning,
+) {
+  farm = drawn(seed)
+  var now = start, page = Page.new()
+  while not now.is_over() { _ = now.act(farm, :wait) }
+  tell(edit page, farm, now, 0)
+  text = page.lines.join(" ").words().list().join(" ")
+  berths = morning.berths(farm, now.yard)
+  for berth in berths {
+    rank = 1 + berths.count(other => other.feet() > berth.feet())
+    expect text.contains("{rank}. {berth.hen.title} {berth.title()}")
+    expect text.contains("{berth.hen.title}, in {named(farm, now.yard.at(berth.hen.creature()))},")
+    if berth.hen == :maureen {
+      expect text.contains("You have won.") == (rank == 1)
+      expect text.contains("You have lost.") == (rank > 1)
+      expect text.contains("Maureen is last.") == (rank == 5)
+    }
+  }
+}
+
+test "a hen's bedtime says where she ran, and how she got up" {
+  // Maureen is in the Yard, and Dr Pell at the Barn.
+  yard = Yard { ..Yard.new(sample_farm()), ladder: :standing(0) }
+  (perch, deed): (Perch?, Str) = each(
+    (Perch.bucket, " and goes to bed on the upturned bucket."),
+    (:boat, ", runs to the Pond and goes to bed on the rowing boat."),
+    (:weathervane, ", runs to the Barn and goes up the ladder to the weathervane."),
+    (:hat, ", runs to the Barn and walks up Dr Pell to his hat."),
+    (none, ", finds everything taken or too high, and sits down."),
+  )
+  expect bedtime(sample_farm(), yard, Berth { hen: :maureen, perch })
+    == "Maureen, in the Yard, says sorry{deed}"
+}
+
+test "a loss says whether it was the ladder or Maureen that was missing from the Barn" {
+  (ladder, maureen, reason) = each(
+    (Ladder.standing(0), 0, "She had the place and the ladder"),
+    (:standing(0), 1, "she was somewhere else"),
+    (:lying(0), 0, "with no ladder up"),
+    (:standing(1), 1, "wanted a ladder up at the Barn"),
+  )
+  var yard = Yard { ..Yard.new(sample_farm()), ladder }
+  yard.walkers[Int(Creature.maureen)].at = maureen
+  expect post_mortem(sample_farm(), yard).contains(reason)
 }

@@ -1,3 +1,4 @@
+import ./cast { Creature }
 import ./fixtures { sample_farm }
 import ./grid { Direction }
 
@@ -151,15 +152,8 @@ test "undo and again take back the sightings, but not the rounds that were learn
 
 test "typing in the solution wins" (seed: Int) {
   set_time_limit(120s)
-  var game = new_game(seed), page = Page.new()
-  _ = game.answer("solution", edit page)
-  var last_reply = ""
-  for row in page.lines.filter(line => line.starts_with("  ")) {
-    (time, some(typed)) = row.trim().cut(' ') else panic("a row has a time and a command")
-    expect morning.clock(game.now().turn) == time
-    last_reply = game.reply_to(typed)
-  }
-
+  var game = new_game(seed)
+  last_reply = game.solve()
   expect last_reply.contains("1. Maureen the weathervane") and last_reply.contains("You have won.")
 }
 
@@ -225,4 +219,76 @@ test "after the eclipse, no order changes anything" {
   ended = game
   line = each(Line.all.filter(line => line is not :undo | :notes | :examine | :map))
   expect game.reply_to(line.text).starts_with("It is Wednesday") and game == ended
+}
+
+test "the light thins on time, however the morning is spent" {
+  // A long wait is told briefly, and a short one or a walk in full.
+  lines: List<Str> = each(["wait until 11:30"], ["wait"], ["wait 20"], ["north", "south"])
+  var game = new_game(), page = Page.new()
+  for i in 0..30 { _ = game.answer(lines[i % lines.size], edit page) }
+  paragraphs = page.lines.join("\n").split_text("\n\n").map(each => each.replace("\n", " "))
+  for (time, change) in [
+    ("10:10. ", "The light is a little thinner"),
+    ("10:30. ", "An hour to go."),
+    ("10:45. ", "It is getting cool."),
+    ("11:00. ", "Half an hour to go."),
+    ("11:10. ", "The bees knock off."),
+    ("11:20. ", "Ten minutes."),
+    ("11:25. ", "Five minutes."),
+  ] {
+    expect paragraphs.filter(each => each.contains(change)) is [told] and told.starts_with(time)
+  }
+}
+
+test "the heavens are kept for their one sentence, even if you ask" {
+  var game = new_game()
+  expect game.reply_to("x sun") == "The narrator has one sentence for that, and is saving it."
+  text = game.reply_to("wait until 11:30")
+  (before, some(after)) = text.cut_text(ending.heavens.replace("\n", " ")) else panic("no eclipse")
+  expect ["sun", "moon", "star", "sky"].all(word => not before.contains(word))
+  expect after.starts_with(" Anyway, the hens.") and not after.contains("moon")
+  expect game.reply_to("x sun") == "That has been covered."
+}
+
+test is_outrage {
+  :ate(:goat, 0)                 => true
+  :felled_ladder(:goat, 0)       => true
+  :ate_chart(0)                  => true
+  :ate(:denise, 0)               => false
+  :ate(:rooster, 0)              => false
+  :felled_ladder(:astronomer, 0) => false
+}
+
+// Types in the solution, and returns the last reply.
+fn Game.solve(edit self) -> Text {
+  var page = Page.new(), last_reply = ""
+  _ = @answer("solution", edit page)
+  for row in page.lines.filter(line => line.starts_with("  ")) {
+    (time, some(typed)) = row.trim().cut(' ') else panic("a row has a time and a command")
+    expect morning.clock(@now().turn) == time
+    last_reply = @reply_to(typed)
+  }
+
+  last_reply
+}
+
+fn Game.eaters(self) -> List<Creature> {
+  @scenes
+    .flat_map(scene => scene.events)
+    .filter_map(event => if event is :ate(who, _) { who } else { none })
+}
+
+test "the goat is convicted for his own meals, and not for the hens'" {
+  var game = new_game(146)
+  expect game.solve().contains("The goat, convicted on 2 counts,")
+  expect game.eaters() == [:denise, :maureen, :goat, :goat]
+}
+
+test "the goat isn't convicted for what was taken back" {
+  var game = new_game()
+  for _ in 0..6 { _ = game.reply_to("scatter corn") }
+  expect game.eaters().has(:goat)
+  _ = game.reply_to("again")
+  expect game.solve().contains("The goat, against whom nothing can be proved,")
+  expect not game.eaters().is_empty()
 }
