@@ -1,4 +1,5 @@
 import ./fixtures { drawn, sample_farm }
+import ./morning { Action }
 
 fn at_nine(thing: Thing) -> Text {
   describe(sample_farm(), Morning.new(sample_farm()), Notebook.new(), thing)
@@ -80,5 +81,43 @@ test "only a creature in sight gives away where it is, or where she'd sleep" (
     is_seen = grid.distance(now.you, now.yard.at(who)) <= 1 and not now.is_over()
     expect text.contains(" is in the ") == is_seen
     expect text.contains("she'd sleep on") == (is_seen and who.hen() is not none)
+  }
+}
+
+test "a creature goes where it looks like going, if you leave it to" (seed: Int, start: Morning) {
+  farm = drawn(seed)
+  var now = start
+  _ = now.act(farm, :wait) catch :too_late { return }
+  for who in Creature.all.filter(who => start.sees(start.yard.at(who))) {
+    (from, to) = (start.yard.at(who), now.yard.at(who))
+    plan = if to == from { "staying there" } else { "making for the {farm.place(to).title}" }
+    expect describe(farm, start, Notebook.new(), :creature(who))
+      .contains("is in the {farm.place(from).title}, and looks like {plan}.")
+  }
+}
+
+test "each hen's place in Tuesday's order is given" {
+  (who, rank) = each(
+    (Creature.augusta, "first"),
+    (:denise, "second"),
+    (:prudence, "third"),
+    (:philippa, "fourth"),
+    (:maureen, "last"),
+  )
+  expect at_nine(:creature(who)).contains("She woke {rank} on Tuesday")
+}
+
+test "the inventory and the map follow the ladder" {
+  farm = sample_farm()
+  var now = Morning.new(farm)
+  for (action, sentence, marks) in [
+    (Action.walk(:east), "The ladder is lying in the Garden.", "YOU, ladder"),
+    (:take_ladder, "You are carrying the ladder.", "YOU, ladder"),
+    (:walk(:north), "You are carrying the ladder.", "YOU, ladder"),
+    (:raise_ladder, "The ladder is up in the Orchard.", "YOU, ladder (up)"),
+  ] {
+    _ = now.act(farm, action)
+    expect inventory(farm, now) == "You have 6 handfuls of corn. {sentence}"
+    expect box(farm, now, now.you)[2] == marks and box(farm, now, 4)[2] == ""
   }
 }

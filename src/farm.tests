@@ -26,3 +26,11 @@ expect is_round([0, 1]) and not is_round([0]) and not is_round([0, 1, 2]) and no
 expect has_each_place_once(Place.all) and not has_each_place_once(Place.all[..8] + [:yard])
 expect is_old_order(Hen.all.reversed()) and not is_old_order(Hen.all)
 expect not is_old_order([:denise, :denise, :augusta, :prudence, :maureen])
+
+test "the rooster patrols the whole fence, and the astronomer paces next door and back" (
+  seed: Int,
+) {
+  farm = drawn(seed)
+  expect farm.round(:rooster).sorted() == [0, 1, 2, 3, 5, 6, 7, 8]
+  expect farm.round(:astronomer).size == 2
+}

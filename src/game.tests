@@ -292,3 +292,12 @@ test "the goat isn't convicted for what was taken back" {
   expect game.solve().contains("The goat, against whom nothing can be proved,")
   expect not game.eaters().is_empty()
 }
+
+test "the notes learn from the opening, and from each turn as it ends" {
+  var game = new_game(), notebook = Notebook.new()
+  for line in ["north", "wait", "east", "south"] {
+    notebook.observe(game.puzzle.farm, game.now())
+    expect game.notebook == notebook
+    _ = game.reply_to(line)
+  }
+}

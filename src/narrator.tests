@@ -136,3 +136,34 @@ test "Prudence is only said to balk at the telescope if she does, and is seen to
       == (her == before.yard.at(:prudence) and now.sees(her))
   }
 }
+
+test "a place lists the corn, the ladder and the telescope exactly when they're there" (
+  now: Morning,
+) {
+  text = contents(now, now.you)
+  expect text.contains("some corn") == now.yard.corn[now.you]
+  expect text.contains("the ladder (up)") == (now.yard.ladder == :standing(now.you))
+  expect text.contains("the ladder (down)") == (now.yard.ladder == :lying(now.you))
+  expect text.contains("telescope")
+    == (now.yard.post == now.you and now.yard.at(:astronomer) == now.you)
+}
+
+test "a turn names the right places" {
+  expect told([:wait]).contains("Maureen edges off to the Garden.")
+  expect told([:walk(:east), :raise_ladder]).contains("You put the ladder up to the scarecrow.")
+  expect told([:walk(:east), :take_ladder, :walk(:north)])
+    .contains("You carry the ladder north to the Orchard.")
+  expect told([:wait, :persuade(8)]).contains("You remark that the Shed ")
+  expect excuse(sample_farm(), waited(0), :ladder_elsewhere)
+    == "The ladder is in the Garden, and you aren't."
+}
+
+test "the opening gives this farm's ruler and ladder, and the numbers that the rules use" {
+  var page = Page.new()
+  opening(edit page, sample_farm(), seed: 7)
+  text = page.lines.join(" ")
+  expect text.contains("At present that is Augusta.") and text.contains("a ladder in the Garden.")
+  expect text.contains("at {morning.clock(morning.eclipse_turn)} there will be a total eclipse")
+  expect text.contains("six handfuls") and waited(0).handfuls == 6
+  expect text.contains("can fly three feet") and cast.Hen.maureen.flaps == 3
+}

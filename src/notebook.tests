@@ -28,3 +28,12 @@ test "the table has a row for each turn, and a dash for whoever was out of sight
     " 9:05  Garden   Paddock  Garden   -        -        Garden   -        Pond",
   ]
 }
+
+test "a creature that has left its round isn't noted as being on it" {
+  // Philippa comes into the Yard for the corn, and the Yard isn't on her round.
+  var notebook = Notebook.new(), now = Morning.new(sample_farm())
+  _ = now.act(sample_farm(), :scatter)
+  notebook.observe(sample_farm(), now)
+  expect now.yard.at(:philippa) == 4
+  expect notebook.round(sample_farm(), :philippa) == "not seen yet"
+}
