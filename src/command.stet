@@ -129,7 +129,7 @@ table is_filler(word: Str) -> Bool {
   "the" or "a" or "an" or "some" or "my" or "please" or "of" or "handful" or "around" => true
   "to" or "in" or "into" or "at" or "on" or "onto" or "by" or "against" or "for" => true
   "toward" or "towards" or "over" or "with" or "somewhere" or "else" or "elsewhere" => true
-  "top" or "milk" or "rowing" or "upturned" or "am" => true
+  "top" or "milk" or "rowing" or "upturned" or "cab" or "am" => true
   else => false
 }
 
@@ -165,7 +165,7 @@ fn usual_form(word: Str) -> Str {
     "churn" => "dairy"
     "gatepost" => "paddock"
     "scarecrow" => "garden"
-    "tractor" => "shed"
+    "tractor" | "tractor's" => "shed"
     "perch" | "coop" => "henhouse"
     "pear" | "tree" => "orchard"
     "weathervane" | "vane" => "barn"

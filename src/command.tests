@@ -26,6 +26,23 @@ test order {
   "wait for the eclipse"                  => :wait_for_eclipse
 }
 
+test "every place can be named, by itself or by its perch" {
+  place = each(Place.all)
+  expect order("go to the {place.title}") == :go(:place(place))
+  expect order("lean the ladder against {place.perch.title}") == :move_ladder(:place(place))
+}
+
+test "every direction can be given, in full or by its letter" {
+  way = each(Direction.all)
+  expect order(way.name) == :go(:way(way)) and order(way.name[..1]) == :go(:way(way))
+}
+
+test "every creature can be named as the narrator names it" {
+  who = each(Creature.all)
+  expect order("follow {who.title}") == :follow(who)
+  expect query("examine {who.title}") == :examine(:creature(who))
+}
+
 fn query(line: Str) -> Query? {
   if parse(line) is some(:query(found)) { found } else { none }
 }
@@ -53,7 +70,9 @@ test "a line that's only partly understood is not understood" {
     "n n",
     "wait -5",
     "wait 99999999999999999999",
+    "wait until 11:60",
     "wait until 11:75",
+    "wait until 24:00",
     "wait until 25:00",
     "é",
   )

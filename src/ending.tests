@@ -44,6 +44,7 @@ test "waking highest wins, even on a hat" {
   text = ending_of(farm_won_on_the_hat(), [:wait_until(30)])
   expect text.contains("walks up Dr Pell to his hat") and text.contains("It isn't the weathervane")
   expect text.contains("1. Maureen Dr Pell's hat, 6 feet 2. Denise the scarecrow, 5 feet")
+  expect text.contains("5. Philippa") and text.contains("says Philippa.)")
   expect text.contains("government building") and text.ends_with("You have won. ***")
 }
 
@@ -77,6 +78,7 @@ test "from any yard, the hens are listed by height, and Maureen wins just if she
   for berth in berths {
     rank = 1 + berths.count(other => other.feet() > berth.feet())
     expect text.contains("{rank}. {berth.hen.title} {berth.title()}")
+    if berth.hen != :maureen { expect text.contains(programme(berth.hen)) == (rank == 1) }
     expect text.contains("{berth.hen.title}, in {named(farm, now.yard.at(berth.hen.creature()))},")
     if berth.hen == :maureen {
       expect text.contains("You have won.") == (rank == 1)

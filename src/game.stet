@@ -158,6 +158,13 @@ fn errand_for(farm: Farm, now: Morning, order: Order) -> Errand {
 
   claim if succeeds and order == :persuade(:here) { result == :once(:persuade(now.you)) }
 
+  // Following someone ends the turn with them in sight.
+  claim if succeeds and order is :follow(who) {
+    result is :once(action)
+      and action is :wait | :walk(_)
+      and now.after(action).sees(now.yard.next_square(farm, who))
+  }
+
   // A wait is rounded up to a turn, and ends at the eclipse.
   claim if order is :wait(minutes) and not now.is_over() {
     succeeds and result is :wait_until(turn) and is_first_turn_from(turn, now.turn * 5 + minutes)

@@ -219,6 +219,7 @@ test "after the eclipse, no order changes anything" {
   ended = game
   line = each(Line.all.filter(line => line is not :undo | :notes | :examine | :map))
   expect game.reply_to(line.text).starts_with("It is Wednesday") and game == ended
+  expect game.reply_to("look").starts_with("It is Wednesday")
 }
 
 test "the light thins on time, however the morning is spent" {
@@ -300,4 +301,25 @@ test "the notes learn from the opening, and from each turn as it ends" {
     expect game.notebook == notebook
     _ = game.reply_to(line)
   }
+}
+
+test "following someone takes you where they're going, and not where they were" {
+  // Maureen is about to leave the Yard for the Garden, and the goat the Paddock for the Henhouse.
+  farm = sample_farm()
+  expect errand_for(farm, Morning.new(farm), :follow(:maureen)) == :once(:walk(:east))
+  expect errand_for(farm, Morning.new(farm), :follow(:goat)) == :once(:walk(:west))
+}
+
+test "a wait for now, or for no time, takes none" {
+  var game = new_game()
+  expect game.reply_to(each("wait until 9", "wait 0")) == "That is already the case."
+  expect game.now().turn == 0
+}
+
+test "a short wait is told turn by turn, a long one briefly, and both end with who's about" {
+  var game = new_game()
+  short = game.reply_to("wait 20")
+  expect ["9:05. ", "9:10. ", "9:15. ", "9:20. ", "Here, Yard:"].all(part => short.contains(part))
+  long = game.reply_to("wait 25")
+  expect long.starts_with("9:45. ") and long.contains("Here, Yard:")
 }

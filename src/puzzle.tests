@@ -23,6 +23,18 @@ test "a win on a lower perch isn't good enough for a plan" {
   expect not wins(farm_won_on_the_hat(), [:wait_until(30)])
 }
 
+test "being on the way to a win isn't a win until the eclipse" {
+  var farm = sample_farm()
+  farm.ladder = 3
+  farm.rounds[Int(Creature.maureen)] = [0, 1]
+  farm.rounds[Int(Creature.astronomer)] = [8, 7]
+  plan: List<Errand> = [:go(3), :move_ladder(0)]
+  var now = Morning.new(farm)
+  for errand in plan { errand.run(farm, edit now) }
+  expect morning.ruler(farm, now.yard) == Berth { hen: :maureen, perch: :weathervane }
+  expect not wins(farm, plan)
+}
+
 test "the check rejects a plan that's unfinished, refused or beaten" {
   plan = reserve.plan
   expect not wins(reserve.farm, [])
