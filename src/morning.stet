@@ -56,6 +56,8 @@ pub type Morning {
 
 pub fn Morning.new(farm: Farm) -> Morning {
   claim result.turn == 0
+  claim habits.is_left_alone(result.yard)
+  claim every who: Creature { result.yard.at(who) != habits.due_at(farm, result.yard, who) }
 
   Morning { turn: 0, you: grid.middle, handfuls: handfuls_at_first, yard: Yard.new(farm) }
 }
@@ -113,11 +115,24 @@ pub fn Morning.act(edit self, farm: Farm, action: Action) -> List<Event> {
     }
   }
 
+  // Nobody skips a stop, and everyone has somewhere else to be next.
+  claim if succeeds {
+    every who: Creature {
+      @yard.at(who) != habits.due_at(farm, @yard, who)
+        and @yard.walkers[Int(who)].stops_made
+          == (old @yard).walkers[Int(who)].stops_made
+            + if @yard.at(who) == habits.due_at(farm, old @yard, who) { 1 } else { 0 }
+    }
+  }
+
   // The player's own deed stands, except for what the creatures then undo.
   claim if succeeds {
     @you == (old self).after(action).you
       and @handfuls == (old self).after(action).handfuls
       and habits.is_undone(farm, (old self).after(action).yard, @yard)
+      and every event in result {
+        habits.has_happened(farm, (old self).after(action).yard, @yard, event)
+      }
   }
 
   if @refusal(action) is some(reason) { fail reason }
