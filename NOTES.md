@@ -26,7 +26,11 @@ The game's own RULES, and EXAMINE on each creature, give the habits and how bedt
 - If several creatures reach corn together, the goat eats it, or else the senior hen, or else the
   rooster. A heap goes in one meal, however many handfuls are in it.
 - The player sees their own place and those next door, and hears the goat's or the astronomer's
-  interference from anywhere.
+  interference from anywhere. They always know where the ladder is, and whether it's up. What a
+  creature in sight looks like doing is true, even if the reason for it is out of sight.
+- The goat is convicted once for each heap that he ate, ladder that he felled and chart that he ate,
+  seen or unseen, unless it was taken back.
+- A time in a hint or the solution is the one on the clock when the command is to be typed.
 - A direction given to the astronomer is taken from where he is.
 - A wait is in minutes unless it says turns. It's rounded up to a turn, and ends at the eclipse.
 - A command that takes several turns is refused whole if it can't be done, but the eclipse may cut it
