@@ -92,8 +92,6 @@ pub proof fn race_carries_over(
   }
 
   if would_prefer(farm, yard, berths[rank], offers[bed].perch) {
-    prove roost.can_reach(sleepers[rank], offers[bed])
-
     // So the offer is one that she passed over, and `roost` has a rival who got there first.
     prove roost.was_beaten_to(sleepers, offers, beds, rank, bed)
   }
