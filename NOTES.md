@@ -33,8 +33,8 @@ The game's own RULES, and EXAMINE on each creature, give the habits and how bedt
 - A time in a hint or the solution is the one on the clock when the command is to be typed.
 - A direction given to the astronomer is taken from where he is.
 - A wait is in minutes unless it says turns. It's rounded up to a turn, and ends at the eclipse.
-- A command that takes several turns is refused whole if it can't be done, but the eclipse may cut it
-  short. A line that's only partly understood does nothing.
+- A command that takes several turns is refused whole if it can't be done, but the eclipse may cut
+  it short. A line that's only partly understood does nothing.
 - A hen who can't get any perch sleeps on the ground, and ranks below those who did.
 - A farmyard isn't dealt if the ladder, the astronomer or one handful at the ladder's foot, put in
   place on the last turn of an idle morning, would win it. Nor is it if a handful with no ladder up,

@@ -30,23 +30,23 @@ There's `undo`, `again` and `hint`, and `solution` if you give up. This wins far
 These hold for every farmyard and every state of play, in any call that returns. That the game never
 crashes is only tested.
 
-- **The clock.** Each action moves it on by exactly one turn, a refused one changes nothing, and none
-  is accepted after the thirtieth. A line that's read as a look, a question or a hint, or isn't
+- **The clock.** Each action moves it on by exactly one turn, a refused one changes nothing, and
+  none is accepted after the thirtieth. A line that's read as a look, a question or a hint, or isn't
   understood, takes no time. A wait is set to end on the first turn that's late enough, or at the
   eclipse. The order that brings the clock to the thirtieth turn tells the ending once, and no other
   order does. How a line is read, and how an order becomes actions, are only tested.
-- **The player.** An action is accepted exactly when there's time and what it needs is at hand, and it
-  does its own job and nothing else. A direction for Dr Pell is taken from where he is. The step
+- **The player.** An action is accepted exactly when there's time and what it needs is at hand, and
+  it does its own job and nothing else. A direction for Dr Pell is taken from where he is. The step
   that's chosen to follow someone keeps them in sight.
-- **The habits.** In each turn, every creature goes where its habits say, one place at most, wherever
-  the player is. That covers how far each goes for corn, which temptation it picks, Maureen's
-  shyness, Prudence's fright and Philippa's pursuit. No stop on a round counts until it's reached.
-  If the player has left nothing about, only Philippa can stay put, and only when she's with the
-  rooster. The habits are written out for the proof in src/habits.stet. Whether that file says what
-  RULES and EXAMINE say is for a reader to judge, and tests only hold their wording still.
-- **The interference.** Corn goes, the ladder falls and Dr Pell leaves his post exactly when the right
-  creature comes to them, and each event names the one who did it. That no event is left out is only
-  tested.
+- **The habits.** In each turn, every creature goes where its habits say, one place at most,
+  wherever the player is. That covers how far each goes for corn, which temptation it picks,
+  Maureen's shyness, Prudence's fright and Philippa's pursuit. No stop on a round counts until it's
+  reached. If the player has left nothing about, only Philippa can stay put, and only when she's
+  with the rooster. The habits are written out for the proof in src/habits.stet. Whether that file
+  says what RULES and EXAMINE say is for a reader to judge, and tests only hold their wording still.
+- **The interference.** Corn goes, the ladder falls and Dr Pell leaves his post exactly when the
+  right creature comes to them, and each event names the one who did it. That no event is left out
+  is only tested.
 - **Bedtime.** No two hens share a perch, and none gets onto one that she can't reach. A hen only
   passes over a nearer perch that she can reach, or a higher one that's as near, if its occupant was
   closer to it, or as close and senior. Who can fly to what is written out in src/bedtime.stet. The
@@ -54,19 +54,19 @@ crashes is only tested.
 - **The new order** has the same hens, sorted by how high they slept. The one in charge slept higher
   than every other, and is only on the weathervane if the ladder is up at the Barn. That the printed
   list and verdict say so is only tested.
-- **Sight** reaches this place and those next door. A place's contents are only listed, and a meal is
-  only put into words, if it's in sight. The words for interference that's only heard don't depend on
-  who or where. The notes only learn a stop by seeing the creature at it. The proofs stop at those
-  pieces: that a whole reply names nobody who's out of sight is only tested.
+- **Sight** reaches this place and those next door. A place's contents are only listed, and a meal
+  is only put into words, if it's in sight. The words for interference that's only heard don't
+  depend on who or where. The notes only learn a stop by seeing the creature at it. The proofs stop
+  at those pieces: that a whole reply names nobody who's out of sight is only tested.
 
-The compiler also checks that a game uses no clock, random number or anything else from outside, once
-it has its seed. So the same seed and the same lines give the same morning.
+The compiler also checks that a game uses no clock, random number or anything else from outside,
+once it has its seed. So the same seed and the same lines give the same morning.
 
 ## What's checked as it runs
-Before a farmyard is dealt, the game plays a plan through the real rules and sees Maureen wake on the
-weathervane. It plays an idle morning, and each last-turn trick in NOTES.md, and sees her lose. It's
-proved that no farmyard skips those checks, but that they try the right things is only tested. If a
-seed's search finds nothing, it gets a reserve farmyard that has passed them.
+Before a farmyard is dealt, the game plays a plan through the real rules and sees Maureen wake on
+the weathervane. It plays an idle morning, and each last-turn trick in NOTES.md, and sees her lose.
+It's proved that no farmyard skips those checks, but that they try the right things is only tested.
+If a seed's search finds nothing, it gets a reserve farmyard that has passed them.
 
 Each farm is also checked to have every place and every hen once, with Maureen last, and rounds that
 go a step at a time. The proofs rely on that.
