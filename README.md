@@ -57,7 +57,8 @@ crashes is only tested.
 - **Sight** reaches this place and those next door. A place's contents are only listed, and a meal
   is only put into words, if it's in sight. The words for interference that's only heard don't
   depend on who or where. The notes only learn a stop by seeing the creature at it. The proofs stop
-  at those pieces: that a whole reply names nobody who's out of sight is only tested.
+  at those pieces. That the telling of a turn, a look around and EXAMINE give away nobody who's out
+  of sight is only tested.
 
 The compiler also checks that a game uses no clock, random number or anything else from outside,
 once it has its seed. So the same seed and the same lines give the same morning.
