@@ -323,3 +323,14 @@ test "a short wait is told turn by turn, a long one briefly, and both end with w
   long = game.reply_to("wait 25")
   expect long.starts_with("9:45. ") and long.contains("Here, Yard:")
 }
+
+test "raising a ladder that's lying here takes one turn, even if you say what to" {
+  var game = new_game()
+  for line in ["go to {game.puzzle.farm.place(game.puzzle.farm.ladder).name}", "take ladder"] {
+    _ = game.reply_to(line)
+  }
+
+  for line in ["go to barn", "drop ladder", "wait until 11:25"] { _ = game.reply_to(line) }
+  line = each("raise ladder", "raise the ladder to the weathervane", "raise ladder here")
+  expect game.reply_to(line).starts_with("11:30. You put the ladder up to the weathervane.")
+}
