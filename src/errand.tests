@@ -65,3 +65,44 @@ test "from any state, an errand that's accepted is done, or lasts until the ecli
     :wait_until(turn) => now.turn == turn
   }
 }
+
+// What the player has got done by these actions, with the creatures left out of it. It's none if
+// one of them is refused.
+fn work_done(start: Morning, actions: [Action]) -> Morning? {
+  var now = start
+  for action in actions {
+    if now.refusal(action) is not none { return none }
+    now = now.after(action)
+  }
+
+  now
+}
+
+// Wherever the player is, with the ladder in hand, or lying or standing there or in the Yard.
+fn each_start() -> Morning {
+  you: Square = each(0..grid.square_count)
+  var now = after([:go(5), :once(:take_ladder), :go(4)])
+  if each(false, true) {
+    _ = now.act(sample_farm(), each(Action.drop_ladder, :raise_ladder))
+  }
+
+  for way in grid.route(now.you, you) { _ = now.act(sample_farm(), :walk(way)) }
+  if now.yard.ladder == :carried {
+    _ = now.act(sample_farm(), each(Action.wait, :drop_ladder, :raise_ladder))
+  }
+
+  now
+}
+
+test "no errand spends a turn that it could do without" {
+  start = each_start()
+  for to in 0..grid.square_count {
+    for errand in [Errand.go(to), :lay_trail(to), :move_ladder(to)] {
+      actions = errand.actions(start) catch _ { continue }
+      for spared in 0..actions.size {
+        fewer = actions[..spared] + actions[spared + 1..]
+        expect work_done(start, fewer) != work_done(start, actions)
+      }
+    }
+  }
+}
