@@ -23,7 +23,7 @@ pub fn Errand.actions(self, now: Morning) -> List<Action> {
       for way in grid.route(now.you, to) { actions.push(:strew(way)) }
     }
     :move_ladder(to) => if now.yard.ladder != :standing(to) {
-      if now.yard.ladder != :carried { actions.push(:take_ladder) }
+      if to != now.you and now.yard.ladder != :carried { actions.push(:take_ladder) }
       for way in grid.route(now.you, to) { actions.push(:walk(way)) }
       actions.push(:raise_ladder)
     }
