@@ -80,3 +80,20 @@ test "a line that's only partly understood is not understood" {
 }
 
 test "any line can be read" (line: Text) { _ = parse(line) }
+
+test "a line about something else isn't taken for an order" {
+  line = each(
+    "kick the bucket",
+    "move the scarecrow",
+    "grab the ladder in the barn",
+    "talk to Dr Pell in the yard",
+    "wait in the sun",
+    "wait to 11",
+    "wait until 11:3",
+    "follow",
+    "lay",
+  )
+  expect order(line) is none
+}
+
+expect order("take the ladder here") == :take_ladder
