@@ -97,3 +97,64 @@ test "a line about something else isn't taken for an order" {
 }
 
 expect order("take the ladder here") == :take_ladder
+
+// Every way to name a place: by itself, or by its perch.
+fn place_names() -> List<(Text, Place)> {
+  Place.all.flat_map(place => [("the {place.title}", place), ("{place.perch.title}", place)])
+}
+
+const going_verbs: List<Text> = ["go", "walk", "run", "enter", "visit"]
+
+const handling_verbs: List<Text> = [
+  "move", "carry", "drag", "bring", "push", "shove", "shoo", "kick", "pet", "take", "get", "grab",
+  "pick", "lift", "catch", "put", "set", "place", "drop", "lower", "raise", "lean", "prop", "erect",
+  "stand", "lay", "make", "throw",
+]
+
+const whither: List<Text> = ["to", "toward", "towards", "into", "onto", "over to"]
+const whereabouts: List<Text> = ["in", "at", "on", "by", "against", "over by"]
+
+test "the player goes to a place when told to, and not when told to handle it" {
+  (name, place) = each(place_names())
+  for verb in going_verbs { expect order("{verb} {name}") == :go(:place(place)) }
+  for verb in going_verbs + ["move"] {
+    for link in whither { expect order("{verb} {link} {name}") == :go(:place(place)) }
+  }
+
+  for verb in handling_verbs {
+    for link in whereabouts + ["", "over"] { expect order("{verb} {link} {name}") is none }
+  }
+}
+
+test "saying where something is doesn't send it there" {
+  (name, place) = each(place_names())
+  for link in whither {
+    expect order("take the ladder {link} {name}") == :move_ladder(:place(place))
+  }
+
+  for link in whereabouts {
+    for start in ["take the ladder", "grab the ladder", "talk to pell", "greet pell", "wait"] {
+      expect order("{start} {link} {name}") is none
+    }
+  }
+}
+
+test "a wait is for a length of time or until one, and not in a place" {
+  link = each(whereabouts + whither)
+  expect order("wait {link} {each("11", "11 minutes", "2 turns")}") is none
+  expect order("wait {each(whereabouts)} the {each("sun", "moon", "sky")}") is none
+}
+
+test "a time has two digits for its minutes" {
+  (minute, mark) = (each(0..60), each(":", "."))
+  for digits in ["{minute}", minute.zero_pad(2), minute.zero_pad(3)] {
+    expected: Order? = if digits.size == 2 { :wait_until(600 + minute) } else { none }
+    expect order("wait until 10{mark}{digits}") == expected
+  }
+}
+
+test "a verb by itself only takes time if it needs nothing more" {
+  verb = each(going_verbs + handling_verbs + ["follow", "ask", "tell", "talk", "persuade", "trail"])
+  expect order(verb) == if verb == "throw" { some(Order.scatter) } else { none }
+  expect order(each("wait", "watch")) == :wait(5) and order("scatter") == :scatter
+}
