@@ -21,7 +21,7 @@ pub type Order =
   | wait_for_eclipse
 
 // A sentence that stops short, and gets a question back.
-pub type Gap = where_to_go | where_ladder | where_trail | where_to_stand
+pub type Gap = where_to_go | where_ladder | where_trail | where_to_stand | whom_to_follow
 
 // What can be answered without changing anything.
 pub type Query =
@@ -40,10 +40,16 @@ pub type Query =
 
 pub type Command = order(Order) | query(Query) | hint | undo | again | new | quit
 
+// A line's first preposition. It tells TAKE THE LADDER TO THE BARN from TAKE THE LADDER IN THE
+// BARN, whose other words are the same.
+type Link = bare | toward | into | at
+
 pub fn parse(line: Str) -> Command? {
-  owned = words(line)
+  typed = typed_words(line)
+  link = typed.filter_map(word => preposition(word)).first() else :bare
+  owned = telling_words(typed)
   said = owned.map(word => word[..])
-  if parse_order(said) is some(order) { return :order(order) }
+  if parse_order(said, link) is some(order) { return :order(order) }
   match said {
     ["hint"] => :hint
     ["undo"] => :undo
@@ -58,7 +64,8 @@ fn parse_query(said: [Str]) -> Query? {
   match said {
     ["go"] => :unfinished(:where_to_go)
     ["move" | "put", "ladder"] => :unfinished(:where_ladder)
-    ["trail"] | ["scatter" | "put", "trail"] => :unfinished(:where_trail)
+    ["trail" | "lay"] | ["scatter" | "lay" | "put", "trail"] => :unfinished(:where_trail)
+    ["follow"] => :unfinished(:whom_to_follow)
     ["ask" | "move" | "talk", "astronomer", "stand" | "go" | "move"] => :unfinished(:where_to_stand)
     ["ask" | "move", "astronomer"] => :unfinished(:where_to_stand)
     ["look"] | ["time"] | ["look", "here"] => :look
@@ -76,39 +83,49 @@ fn parse_query(said: [Str]) -> Query? {
   }
 }
 
-fn parse_order(said: [Str]) -> Order? {
+fn parse_order(said: [Str], link: Link) -> Order? {
   match said {
-    ["wait" | "follow"] => :wait(5)
-    ["wait", "sky"] | ["wait", "until", "sky"] => :wait_for_eclipse
+    ["wait" | "watch"] => :wait(5)
+    ["wait", "sky"] | ["wait", "until", "sky"] if link != :at => :wait_for_eclipse
     ["wait", "until", time] => :wait_until(try minute_of_day(time))
-    ["wait", number] | ["wait", number, "minutes"] => :wait(try count(number))
-    ["wait", number, "turns"] => :wait(try Size.of((try count(number)) * 5))
-    ["take", "ladder"] | ["take", "up", "ladder"] | ["take", "ladder", "up"] => :take_ladder
+    ["wait", number] | ["wait", number, "minutes"] if link == :bare => :wait(try count(number))
+    ["wait", number, "turns"] if link == :bare => :wait(try Size.of((try count(number)) * 5))
+    ["take", "ladder"] | ["take", "up", "ladder"] | ["take", "ladder", "up" | "here"] =>
+      :take_ladder
     ["drop", "ladder"] | ["put" | "take", "down", "ladder"] | ["put" | "take", "ladder", "down"] =>
       :drop_ladder
     ["raise" | "stand", "ladder"] | ["put" | "stand", "up", "ladder"] => :raise_ladder
     ["put" | "stand", "ladder", "up"] => :raise_ladder
-    ["move" | "take" | "put" | "raise" | "stand", "ladder", to] => :move_ladder(try target(to))
+    ["take", "ladder", to] if link != :at => :move_ladder(try target(to))
+    ["move" | "put" | "raise" | "stand", "ladder", to] => :move_ladder(try target(to))
     ["put", "up", "ladder", to] | ["put", "ladder", "up", to] => :move_ladder(try target(to))
-    ["scatter"] | ["scatter" | "drop" | "put", "corn"] => :scatter
-    ["scatter" | "drop" | "put", "corn", "here"] | ["put", "corn", "down"] => :scatter
-    ["scatter" | "drop" | "put", "corn" | "trail", to] | ["trail", to] => :lay_trail(try target(to))
-    ["ask" | "move" | "talk", "astronomer", to] if target(to) is some(post) => :persuade(post)
+    ["scatter"] | ["scatter" | "lay" | "drop" | "put", "corn"] => :scatter
+    ["scatter" | "lay" | "drop" | "put", "corn", "here"] | ["put", "corn", "down"] => :scatter
+    ["scatter" | "lay" | "drop" | "put", "corn" | "trail", to] | ["trail", to] =>
+      :lay_trail(try target(to))
+    ["ask" | "move", "astronomer", to] if target(to) is some(post) => :persuade(post)
     ["ask" | "talk", "astronomer", "stand" | "go" | "move" | "wait", to] =>
       :persuade(try target(to))
     ["astronomer", "stand" | "go" | "move" | "wait", to] => :persuade(try target(to))
-    ["follow" | "go", who] if creature(who) is some(leader) => :follow(leader)
-    ["go" | "move", to] | [to] => :go(try target(to))
+    ["follow" | "watch" | "go", who] if creature(who) is some(leader) => :follow(leader)
+    ["move", to] if link is :toward | :into or target(to) is some(:way(_)) => :go(try target(to))
+    ["go", to] | [to] => :go(try target(to))
     else => none
   }
 }
 
-// The line's words in lower case, each in its usual form, without the ones that add nothing.
-fn words(line: Str) -> List<Text> {
+// The line's words in lower case, without their punctuation.
+fn typed_words(line: Str) -> List<Text> {
+  spaced = line.lower_ascii().replace(",", " ")
+  spaced.words().map(word => "{if word == "?" { word } else { word.trim_chars(punctuation) }}")
+}
+
+// Each word in its usual form, without the prepositions and the words that add nothing.
+fn telling_words(typed: [Text]) -> List<Text> {
   var found = List<Text>()
-  for typed in line.lower_ascii().replace(",", " ").words() {
-    word = usual_form(if typed == "?" { typed } else { typed.trim_chars(punctuation) })
-    if word.is_empty() or is_filler(word) { continue }
+  for form in typed {
+    word = usual_form(form)
+    if word.is_empty() or is_filler(word) or preposition(word) is not none { continue }
 
     // "A trail of corn" is one thing, and so are "Dr Pell" and "the pear tree".
     if found.last() is some(last) {
@@ -125,10 +142,16 @@ fn words(line: Str) -> List<Text> {
 
 const punctuation = ascii_set(".!?\"'")
 
+table preposition(word: Str) -> Link? {
+  "to" or "toward" or "towards"             => :toward
+  "into" or "onto"                          => :into
+  "in" or "at" or "on" or "by" or "against" => :at
+  else                                      => none
+}
+
 table is_filler(word: Str) -> Bool {
   "the" or "a" or "an" or "some" or "my" or "please" or "of" or "handful" or "around" => true
-  "to" or "in" or "into" or "at" or "on" or "onto" or "by" or "against" or "for" => true
-  "toward" or "towards" or "over" or "with" or "somewhere" or "else" or "elsewhere" => true
+  "for" or "over" or "with" or "somewhere" or "else" or "elsewhere" => true
   "top" or "milk" or "rowing" or "upturned" or "cab" or "am" => true
   else => false
 }
@@ -146,11 +169,11 @@ fn usual_form(word: Str) -> Str {
     "set" | "place" => "put"
     "lower" => "drop"
     "lean" | "prop" | "erect" => "raise"
-    "lay" | "sprinkle" | "throw" | "spread" | "make" => "scatter"
-    "persuade" | "send" | "convince" => "ask"
-    "tell" | "speak" | "greet" => "talk"
+    "sprinkle" | "throw" | "spread" => "scatter"
+    "make" => "lay"
+    "persuade" | "send" | "convince" | "tell" => "ask"
+    "speak" | "greet" => "talk"
     "come" | "stay" => "stand"
-    "watch" => "follow"
     "z" => "wait"
     "till" => "until"
     "minute" | "min" | "mins" => "minutes"
@@ -203,6 +226,7 @@ fn count(word: Str) -> Size? { Size.of(try word.parse_digits(10)) }
 // Reads 11, 11:05 or 11.05.
 fn minute_of_day(word: Str) -> Size? {
   (hours, minutes) = word.cut(if word.has(':') { ':' } else { '.' })
+  if minutes is some(digits) and digits.size != 2 { return none }
   hour = try count(hours)
   minute = try count(minutes else "0")
   if hour < 24 and minute < 60 { hour * 60 + minute } else { none }

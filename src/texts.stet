@@ -77,4 +77,5 @@ pub table question(gap: Gap) -> Str {
   :where_ladder   => "Where to? Try MOVE LADDER TO BARN."
   :where_trail    => "Where to? Try LAY TRAIL TO BARN, or LAY TRAIL NORTH."
   :where_to_stand => "He is a precise man, and wants to know where. Try ASK PELL TO STAND IN POND."
+  :whom_to_follow => "Follow whom? Try FOLLOW MAUREEN."
 }
