@@ -334,3 +334,19 @@ test "raising a ladder that's lying here takes one turn, even if you say what to
   line = each("raise ladder", "raise the ladder to the weathervane", "raise ladder here")
   expect game.reply_to(line).starts_with("11:30. You put the ladder up to the weathervane.")
 }
+
+test "the perch is the one here, as HELP has it, and not the Henhouse's" {
+  var game = new_game()
+  for line in ["go to {game.puzzle.farm.place(game.puzzle.farm.ladder).name}", "take ladder"] {
+    _ = game.reply_to(line)
+  }
+
+  _ = game.reply_to("go to barn")
+  reply = game.reply_to(each("raise the ladder to the perch", "RAISE LADDER to the perch here"))
+  expect reply.contains("You put the ladder up to the weathervane.")
+}
+
+test "Dr Pell's hat can be examined" {
+  var game = new_game()
+  expect game.reply_to("examine Dr Pell's hat").contains("6 feet up")
+}
