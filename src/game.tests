@@ -1,4 +1,4 @@
-import ./cast { Creature }
+import ./cast { Creature, Perch, Place }
 import ./fixtures { sample_farm }
 import ./grid { Direction }
 
@@ -324,23 +324,23 @@ test "a short wait is told turn by turn, a long one briefly, and both end with w
   expect long.starts_with("9:45. ") and long.contains("Here, Yard:")
 }
 
-test "raising a ladder that's lying here takes one turn, even if you say what to" {
+// A game in which the player has fetched the ladder.
+fn game_with_ladder() -> Game {
   var game = new_game()
-  for line in ["go to {game.puzzle.farm.place(game.puzzle.farm.ladder).name}", "take ladder"] {
-    _ = game.reply_to(line)
-  }
+  _ = game.reply_to("go to {game.puzzle.farm.place(game.puzzle.farm.ladder).name}")
+  _ = game.reply_to("take ladder")
+  game
+}
 
+test "raising a ladder that's lying here takes one turn, even if you say what to" {
+  var game = game_with_ladder()
   for line in ["go to barn", "drop ladder", "wait until 11:25"] { _ = game.reply_to(line) }
   line = each("raise ladder", "raise the ladder to the weathervane", "raise ladder here")
   expect game.reply_to(line).starts_with("11:30. You put the ladder up to the weathervane.")
 }
 
 test "the perch is the one here, as HELP has it, and not the Henhouse's" {
-  var game = new_game()
-  for line in ["go to {game.puzzle.farm.place(game.puzzle.farm.ladder).name}", "take ladder"] {
-    _ = game.reply_to(line)
-  }
-
+  var game = game_with_ladder()
   _ = game.reply_to("go to barn")
   reply = game.reply_to(each("raise the ladder to the perch", "RAISE LADDER to the perch here"))
   expect reply.contains("You put the ladder up to the weathervane.")
@@ -349,4 +349,22 @@ test "the perch is the one here, as HELP has it, and not the Henhouse's" {
 test "Dr Pell's hat can be examined" {
   var game = new_game()
   expect game.reply_to("examine Dr Pell's hat").contains("6 feet up")
+}
+
+test "every perch can be examined by the name that the game gives it" {
+  perch = each(Perch.all)
+  var game = new_game()
+  expect game.reply_to("examine {perch.title}")
+    .contains("{perch.feet.with_noun("foot", "feet")} up")
+}
+
+test "wherever you are, the perch is that place's" {
+  place = each(Place.all)
+  var game = game_with_ladder()
+  _ = game.reply_to("go to {place.name}")
+  name = each("the perch", "the perch here", "the top of the perch")
+  expect game.reply_to("examine {name}").contains("{place.perch.feet.with_noun("foot", "feet")} up")
+  _ = game.reply_to("{each("raise the ladder to", "scatter corn on")} {name}")
+  expect game.scenes.last()?.action is some(:raise_ladder | :scatter)
+  expect game.now().you == game.puzzle.farm.square(place)
 }
