@@ -123,13 +123,19 @@ fn typed_words(line: Str) -> List<Text> {
 // Each word in its usual form, without the prepositions and the words that add nothing.
 fn telling_words(typed: [Text]) -> List<Text> {
   var found = List<Text>()
-  for form in typed {
-    word = usual_form(form)
+  for i, form in typed {
+    // Every place has a perch, but only the Henhouse has the top perch.
+    word = if form == "perch" and i > 0 and typed[i - 1] == "top" {
+      "henhouse"
+    } else {
+      usual_form(form)
+    }
+
     if word.is_empty() or is_filler(word) or preposition(word) is not none { continue }
 
-    // "A trail of corn" is one thing, and so are "Dr Pell" and "the pear tree".
+    // "A trail of corn" is one thing, and so are "Dr Pell", "the pear tree" and "the perch here".
     if found.last() is some(last) {
-      if last == word and word is "astronomer" | "orchard" { continue }
+      if last == word and word is "astronomer" | "orchard" | "here" { continue }
       if last == "trail" and word == "corn" { continue }
       if last == "corn" and word == "trail" { _ = found.pop() }
     }
@@ -179,7 +185,7 @@ fn usual_form(word: Str) -> Str {
     "minute" | "min" | "mins" => "minutes"
     "turn" => "turns"
     "grain" => "corn"
-    "dr" | "doctor" | "pell" | "hat" | "telescope" => "astronomer"
+    "dr" | "doctor" | "pell" | "pell's" | "hat" | "telescope" => "astronomer"
     "cockerel" => "rooster"
     "sun" | "moon" | "eclipse" | "heavens" => "sky"
     "myself" | "self" => "me"
@@ -189,7 +195,8 @@ fn usual_form(word: Str) -> Str {
     "gatepost" => "paddock"
     "scarecrow" => "garden"
     "tractor" | "tractor's" => "shed"
-    "perch" | "coop" => "henhouse"
+    "coop" => "henhouse"
+    "perch" => "here"
     "pear" | "tree" => "orchard"
     "weathervane" | "vane" => "barn"
     "m" => "map"
