@@ -368,3 +368,9 @@ test "wherever you are, the perch is that place's" {
   expect game.scenes.last()?.action is some(:raise_ladder | :scatter)
   expect game.now().you == game.puzzle.farm.square(place)
 }
+
+test "a handful that's dropped somewhere else is one handful, and not a trail" {
+  var game = new_game()
+  _ = game.reply_to("drop a handful of corn in the {game.puzzle.farm.place(8).name}")
+  expect game.now().you == 8 and game.now().handfuls == 5
+}
