@@ -374,3 +374,33 @@ test "a handful that's dropped somewhere else is one handful, and not a trail" {
   _ = game.reply_to("drop a handful of corn in the {game.puzzle.farm.place(8).name}")
   expect game.now().you == 8 and game.now().handfuls == 5
 }
+
+// Where the player has dropped corn this morning, a handful at a time.
+fn Game.handfuls_dropped(self) -> List<Square> {
+  @scenes.filter_map(scene => {
+    if scene.after.handfuls < scene.before.handfuls { scene.after.you } else { none }
+  })
+}
+
+test "corn goes just where it's put, and a trail in every place on the way" {
+  from: Square = each(0..grid.square_count)
+  var start = new_game()
+  _ = start.reply_to("go to {start.puzzle.farm.place(from).name}")
+  for to in 0..grid.square_count {
+    place = start.puzzle.farm.place(to)
+    for verb in ["scatter", "drop", "put", "throw", "lay"] {
+      for link in ["in", "into", "at", "on", "by"] {
+        var game = copy start
+        _ = game.reply_to("{verb} a handful of corn {link} the {place.title}")
+        expect game.handfuls_dropped() == [to]
+      }
+    }
+
+    for words in ["lay a trail to", "lay a trail of corn into", "scatter corn toward"] {
+      var game = copy start
+      _ = game.reply_to("{words} the {place.title}")
+      dropped = game.handfuls_dropped()
+      expect dropped.size == max(grid.distance(from, to), 1) and dropped.last() == to
+    }
+  }
+}
