@@ -14,6 +14,7 @@ pub type Order =
   | raise_ladder
   | move_ladder(Target)
   | scatter
+  | scatter_at(Target)
   | lay_trail(Target)
   | persuade(Target)
   | wait(minutes: Size)
@@ -101,6 +102,8 @@ fn parse_order(said: [Str], link: Link) -> Order? {
     ["put", "up", "ladder", to] | ["put", "ladder", "up", to] => :move_ladder(try target(to))
     ["scatter"] | ["scatter" | "lay" | "drop" | "put", "corn"] => :scatter
     ["scatter" | "lay" | "drop" | "put", "corn", "here"] | ["put", "corn", "down"] => :scatter
+    ["scatter" | "lay" | "drop" | "put", "corn", to] if link != :toward =>
+      :scatter_at(try target(to))
     ["scatter" | "lay" | "drop" | "put", "corn" | "trail", to] | ["trail", to] =>
       :lay_trail(try target(to))
     ["ask" | "move", "astronomer", to] if target(to) is some(post) => :persuade(post)

@@ -6,6 +6,7 @@ import ./morning { Action, Morning, Refusal, Turn }
 pub type Errand =
   | once(Action)
   | go(Square)
+  | scatter_at(Square)
   | lay_trail(Square)
   | move_ladder(Square)
   | wait_until(Turn)
@@ -18,6 +19,13 @@ pub fn Errand.actions(self, now: Morning) -> List<Action> {
   match self {
     :once(action) => actions.push(action)
     :go(to) => for way in grid.route(now.you, to) { actions.push(:walk(way)) }
+    :scatter_at(to) => {
+      if now.handfuls == 0 { fail Refusal.no_corn }
+      var ways = grid.route(now.you, to)
+      last: Action = if ways.pop() is some(way) { :strew(way) } else { :scatter }
+      for way in ways { actions.push(:walk(way)) }
+      actions.push(last)
+    }
     :lay_trail(to) => {
       if grid.distance(now.you, to) > now.handfuls { fail Refusal.no_corn }
       for way in grid.route(now.you, to) { actions.push(:strew(way)) }

@@ -25,6 +25,10 @@ test "a trail that's too long isn't begun" {
   expect Errand.lay_trail(8).actions(now) fails :no_corn
 }
 
+test "nobody sets off to scatter corn that they haven't got" {
+  expect Errand.scatter_at(4).actions(after([:lay_trail(0), :lay_trail(8)])) fails :no_corn
+}
+
 test "an errand that's done already is refused" {
   expect after([:go(4)]) fails :nothing_to_do
   expect after([:go(5), :move_ladder(2), :move_ladder(2)]) fails :nothing_to_do
@@ -61,6 +65,7 @@ test "from any state, an errand that's accepted is done, or lasts until the ecli
   expect now.is_over() or match errand {
     :once(action) => actions == [action]
     :go(to) | :lay_trail(to) => now.you == to
+    :scatter_at(to) => now.you == to and now.handfuls == start.handfuls - 1
     :move_ladder(to) => now.you == to and actions.last() == :raise_ladder
     :wait_until(turn) => now.turn == turn
   }
@@ -97,7 +102,7 @@ fn each_start() -> Morning {
 test "no errand spends a turn that it could do without" {
   start = each_start()
   for to in 0..grid.square_count {
-    for errand in [Errand.go(to), :lay_trail(to), :move_ladder(to)] {
+    for errand in [Errand.go(to), :scatter_at(to), :lay_trail(to), :move_ladder(to)] {
       actions = errand.actions(start) catch _ { continue }
       for spared in 0..actions.size {
         fewer = actions[..spared] + actions[spared + 1..]

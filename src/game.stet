@@ -187,6 +187,7 @@ fn errand_for(farm: Farm, now: Morning, order: Order) -> Errand {
     :raise_ladder => :once(:raise_ladder)
     :move_ladder(target) => :move_ladder(square_of(farm, now, target, from: now.you))
     :scatter => :once(:scatter)
+    :scatter_at(target) => :scatter_at(square_of(farm, now, target, from: now.you))
     :lay_trail(target) => {
       to = square_of(farm, now, target, from: now.you)
       if to == now.you { :once(:scatter) } else { :lay_trail(to) }

@@ -66,6 +66,7 @@ fn timeline(puzzle: Puzzle) -> List<(Morning, Errand)> {
 fn as_typed(farm: Farm, errand: Errand) -> Text {
   match errand {
     :go(to) => "go to {farm.place(to).name}"
+    :scatter_at(to) => "scatter corn in {farm.place(to).name}"
     :lay_trail(to) => "lay trail to {farm.place(to).name}"
     :move_ladder(to) => "move ladder to {farm.place(to).name}"
     :wait_until(turn) => "wait until {morning.clock(turn)}"

@@ -34,6 +34,7 @@ test "a solution's line is read as what it stands for, whatever the place" {
   square: Square = each(0..grid.square_count)
   place = sample_farm().place(square)
   expect read_back(:go(square)) == :go(:place(place))
+  expect read_back(:scatter_at(square)) == :scatter_at(:place(place))
   expect read_back(:lay_trail(square)) == :lay_trail(:place(place))
   expect read_back(:move_ladder(square)) == :move_ladder(:place(place))
   expect read_back(:once(:persuade(square))) == :persuade(:place(place))

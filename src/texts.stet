@@ -9,6 +9,7 @@ pub fn help(edit page: Page) {
     ("take ladder", "also DROP LADDER, and RAISE LADDER to the perch here"),
     ("move ladder to barn", "take it, carry it there and raise it"),
     ("scatter corn", "drop a handful here"),
+    ("scatter corn in pond", "walk there, dropping one handful as you arrive"),
     ("lay trail to barn", "walk there, dropping a handful in each place you enter"),
     ("ask pell to stand in pond", "he has to be here or next door"),
     ("follow goat", "keep someone in sight"),
