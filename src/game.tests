@@ -404,3 +404,9 @@ test "corn goes just where it's put, and a trail in every place on the way" {
     }
   }
 }
+
+test "a time that passed a minute ago has passed" {
+  var game = new_game()
+  _ = game.reply_to("wait until 10")
+  expect game.reply_to("wait until 9:59") == "That has been and gone. It is 10:00."
+}
