@@ -174,6 +174,11 @@ fn errand_for(farm: Farm, now: Morning, order: Order) -> Errand {
     result is :wait_until(turn) and is_first_turn_from(turn, minute - 9 * 60)
   }
 
+  // A wait until a time is refused exactly when the clock is past it.
+  claim if order is :wait_until(minute) and not now.is_over() {
+    fails == (minute < 9 * 60 + now.turn * 5)
+  }
+
   if now.is_over() { fail Refusal.too_late }
   match order {
     :go(target) => :go(square_of(farm, now, target, from: now.you))
