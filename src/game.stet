@@ -204,9 +204,9 @@ fn errand_for(farm: Farm, now: Morning, order: Order) -> Errand {
     }
     :wait(minutes) => :wait_until(turn_at(now.turn * morning.minutes_per_turn + minutes))
     :wait_until(minute) => {
-      turn = turn_at(minute - morning.first_minute)
-      if turn < now.turn { fail Refusal.time_has_passed }
-      :wait_until(turn)
+      minutes = minute - morning.first_minute
+      if minutes < now.turn * morning.minutes_per_turn { fail Refusal.time_has_passed }
+      :wait_until(turn_at(minutes))
     }
     :wait_for_eclipse => :wait_until(morning.eclipse_turn)
   }
@@ -228,6 +228,7 @@ fn square_of(farm: Farm, now: Morning, target: Target, from: Square) -> Square {
 
 // The first turn that's at least this many minutes after nine. No wait outlasts the eclipse.
 fn turn_at(minutes: Int) -> Turn {
-  if minutes < 0 { fail Refusal.time_has_passed }
+  require minutes >= 0
+
   min(minutes.ceil_div(morning.minutes_per_turn), morning.eclipse_turn)
 }
