@@ -410,3 +410,12 @@ test "a time that passed a minute ago has passed" {
   _ = game.reply_to("wait until 10")
   expect game.reply_to("wait until 9:59") == "That has been and gone. It is 10:00."
 }
+
+test "Dr Pell isn't said to set off for the Barn when he's in it" {
+  set_time_limit(120s)
+  var game = new_game(7)
+  reply = game.reply_to("ask pell to stand in the barn")
+  expect reply.contains("The goat eats one of Dr Pell's charts.")
+  expect game.now().yard.at(:astronomer) == game.puzzle.farm.square(:barn)
+  expect not reply.contains("toward the Barn")
+}
