@@ -167,3 +167,15 @@ test "the opening gives this farm's ruler and ladder, and the numbers that the r
   expect text.contains("six handfuls") and waited(0).handfuls == 6
   expect text.contains("can fly three feet") and cast.Hen.maureen.flaps == 3
 }
+
+// An event doesn't know where anyone will go next, so its words mustn't say.
+test "the words for an event name no place but the one where it happened" {
+  at: Square = each(0..grid.square_count)
+  meals = Creature.all.filter(who => who != :astronomer).map(who => Event.ate(who, at))
+  for event in meals
+      + [:felled_ladder(:goat, at), :felled_ladder(:astronomer, at), :ate_chart(at)] {
+    expect Place.all
+      .filter(place => reported(event).contains(place.title))
+      .all(place => place == sample_farm().place(at))
+  }
+}
