@@ -211,7 +211,7 @@ fn Scene.report(self, farm: Farm, event: Event) -> Text? {
       "Dr Pell finds a ladder in his view, apologises to it, and takes it down."
     :felled_ladder(_, _) => "From out of sight comes the sound of a ladder ceasing to be up."
     :ate_chart(at) if @after.sees(at) =>
-      "The goat eats one of Dr Pell's charts. Dr Pell packs up and starts back toward the Barn."
+      "The goat eats one of Dr Pell's charts. Dr Pell packs up, to go back to his pacing."
     :ate_chart(_) => "Somewhere, an educated voice says, \"Give that back.\""
   }
 }

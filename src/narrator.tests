@@ -118,7 +118,7 @@ test reported {
   :felled_ladder(:astronomer, 1) => "Dr Pell finds a ladder in his view, apologises to it, and takes it down."
   :felled_ladder(:goat, 0)       => "From out of sight comes the sound of a ladder ceasing to be up."
   :felled_ladder(:astronomer, 0) => "From out of sight comes the sound of a ladder ceasing to be up."
-  :ate_chart(1)                  => "The goat eats one of Dr Pell's charts. Dr Pell packs up and starts back toward the Barn."
+  :ate_chart(1)                  => "The goat eats one of Dr Pell's charts. Dr Pell packs up, to go back to his pacing."
   :ate_chart(0)                  => "Somewhere, an educated voice says, \"Give that back.\""
 }
 
