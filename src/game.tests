@@ -419,3 +419,23 @@ test "Dr Pell isn't said to set off for the Barn when he's in it" {
   expect game.now().yard.at(:astronomer) == game.puzzle.farm.square(:barn)
   expect not reply.contains("toward the Barn")
 }
+
+test "RULES and the hint own up that Philippa makes up lost time" {
+  var fed = new_game(), idle = new_game()
+  _ = fed.reply_to("scatter corn")
+  expect fed.now().yard.at(:philippa) == fed.now().you
+  _ = fed.reply_to("wait until 10")
+  _ = idle.reply_to("wait until 10")
+  expect fed.now().yard.at(:philippa) == idle.now().yard.at(:philippa)
+  expect fed.reply_to(each("rules", "hint")).contains("Philippa")
+}
+
+test "EXAMINE owns up that Prudence forgets the telescope at bedtime" {
+  set_time_limit(120s)
+  var game = new_game(13)
+  _ = game.reply_to("ask pell to stand in the paddock")
+  expect game.reply_to("wait until 11:30")
+    .contains("feels vindicated, runs to the Paddock and walks up Dr Pell to his hat.")
+  expect game.now().yard.has_telescope_at(game.puzzle.farm.square(:paddock))
+  expect game.reply_to("examine prudence").contains("bedtime")
+}
