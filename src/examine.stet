@@ -57,7 +57,7 @@ fn character(who: Creature) -> Str {
     :prudence => """
       A thin speckled hen who expects the sky to do something one of these days. She'll go next door
       for corn, but never into a place where Dr Pell has been asked to stand and has set up his
-      telescope.
+      telescope. By bedtime she has worse things to fear, and will go anywhere.
       """
     :philippa => """
       A white bantam, mostly wing. She goes wherever the rooster has just been, unless there's corn

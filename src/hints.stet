@@ -20,7 +20,8 @@ pub fn Hint.text(self, puzzle: Puzzle) -> Text {
     :aim => """
       At 11:30 you want the ladder up at the Barn, with Maureen there and no other hen. Raise it
       late, when the goat is well away, and then lead her in with corn. If another hen is due at the
-      same time, a handful earlier in the morning will put her out of step. (HINT again for more.)
+      same time, a handful earlier in the morning will put her out of step. For Philippa, hold up
+      the rooster. (HINT again for more.)
       """
     :astronomer => {
       posts = puzzle.plan.filter_map(errand => {

@@ -36,8 +36,9 @@ pub fn rules(edit page: Page) {
       "Rounds",
       """
         Everyone moves every five minutes, whether you're looking or not, and comes back to their
-        round after any distraction. So a hen who is held up stays late all morning. Everyone, you
-        included, goes east or west before north or south.
+        round after any distraction. So a hen who is held up stays late all morning, except
+        Philippa, who soon catches up with the rooster. Everyone, you included, goes east or west
+        before north or south.
         """,
     ),
     (
