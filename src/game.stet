@@ -157,8 +157,19 @@ fn errand_for(farm: Farm, now: Morning, order: Order) -> Errand {
   }
 
   claim if succeeds and order == :persuade(:here) { result == :once(:persuade(now.you)) }
+  claim if order is :persuade(:place(place)) and not now.is_over() {
+    if grid.distance(now.you, now.yard.at(:astronomer)) <= 1 {
+      succeeds and result == :once(:persuade(farm.square(place)))
+    } else {
+      fails
+    }
+  }
 
-  // Following someone ends the turn with them in sight.
+  // Anyone in sight can be followed, and that ends the turn with them in sight.
+  claim if order is :follow(who) and not now.is_over() {
+    succeeds == (grid.distance(now.you, now.yard.at(who)) <= 1)
+  }
+
   claim if succeeds and order is :follow(who) {
     result is :once(action)
       and action is :wait | :walk(_)
@@ -172,6 +183,10 @@ fn errand_for(farm: Farm, now: Morning, order: Order) -> Errand {
 
   claim if succeeds and order is :wait_until(minute) {
     result is :wait_until(turn) and is_first_turn_from(turn, minute - 9 * 60)
+  }
+
+  claim if order == :wait_for_eclipse and not now.is_over() {
+    succeeds and result == :wait_until(30)
   }
 
   // A wait until a time is refused exactly when the clock is past it.

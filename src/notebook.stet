@@ -17,11 +17,24 @@ pub fn Notebook.observe(edit self, farm: Farm, now: Morning) {
       or (now.sees(now.yard.at(seen.0)) and farm.round(seen.0).get(seen.1) == now.yard.at(seen.0))
   }
 
+  // Whoever is seen at the last stop that it reached has that stop learned.
+  claim every who: Creature {
+    if is_seen_at_stop(farm, now, who) { @stops.has((who, last_stop(farm, now, who))) }
+  }
+
   for who in Creature.all {
     walker = now.yard.walkers[Int(who)]
     stop = walker.stops_made % farm.round(who).size
     if now.sees(walker.at) and walker.at == farm.round(who)[stop] { @stops.add((who, stop)) }
   }
+}
+
+spec fn last_stop(farm: Farm, now: Morning, who: Creature) -> Int {
+  now.yard.walkers[Int(who)].stops_made % farm.round(who).size
+}
+
+spec fn is_seen_at_stop(farm: Farm, now: Morning, who: Creature) -> Bool {
+  now.sees(now.yard.at(who)) and farm.round(who).get(last_stop(farm, now, who)) == now.yard.at(who)
 }
 
 // The round, with a question mark for each stop that hasn't been seen.
