@@ -7,6 +7,15 @@
 - **Does "every creature moves each turn" forbid standing still?** Here it means that every
   creature follows its habit each turn. Left alone, they all change place every turn. One stays put
   only because of something that the player did, such as dropping corn at its feet.
+- **Is a farmyard too easy if one well-timed move wins it?** Only the last turn is checked. Of
+  farmyards 1 to 200, at least 53 are won with no ladder, by one handful or one word with Dr Pell
+  earlier on. (In 17: go to the Paddock, and scatter corn at 11:20.) The alternatives are to check
+  every turn, which changes what those seeds deal, or to let only the weathervane win.
+- **Should AGAIN and NEW be harder to type by mistake?** Both drop the morning at once, and UNDO
+  can't bring it back. In many text adventures AGAIN repeats the last command. They could ask first.
+- **May the player know things that they haven't seen?** They always know where the ladder is, and
+  a creature in sight shows its true plan, even if the cause is out of sight. The alternative is to
+  tell only what was last seen, which is harder on the player.
 
 ## Rules that must always hold
 1. Every farmyard can be won, by commands that I can type, and none is won by just waiting.
@@ -31,8 +40,11 @@ The game's own RULES, and EXAMINE on each creature, give the habits and how bedt
 - The goat is convicted once for each heap that he ate, ladder that he felled and chart that he ate,
   seen or unseen, unless it was taken back.
 - A time in a hint or the solution is the one on the clock when the command is to be typed.
+- "The perch" is the one where the player is. PUT or SET the ladder somewhere raises it there.
+- Corn that's put in a place is one handful. Corn that's sent to or toward one is a trail.
 - A direction given to the astronomer is taken from where he is.
-- A wait is in minutes unless it says turns. It's rounded up to a turn, and ends at the eclipse.
+- A wait is in minutes unless it says turns. It's rounded up to a turn, and ends at the eclipse. A
+  time's minutes are two digits.
 - A command that takes several turns is refused whole if it can't be done, but the eclipse may cut
   it short. A line that's only partly understood does nothing.
 - A hen who can't get any perch sleeps on the ground, and ranks below those who did.

@@ -33,17 +33,19 @@ crashes is only tested.
 - **The clock.** Each action moves it on by exactly one turn, a refused one changes nothing, and
   none is accepted after the thirtieth. A line that's read as a look, a question or a hint, or isn't
   understood, takes no time. A wait is set to end on the first turn that's late enough, or at the
-  eclipse. The order that brings the clock to the thirtieth turn tells the ending once, and no other
-  order does. How a line is read, and how an order becomes actions, are only tested.
+  eclipse, and one for a time that has passed is refused. The order that brings the clock to the
+  thirtieth turn tells the ending once, and no other order does. How a line is read, and how an
+  order becomes actions, are only tested.
 - **The player.** An action is accepted exactly when there's time and what it needs is at hand, and
-  it does its own job and nothing else. A direction for Dr Pell is taken from where he is. The step
-  that's chosen to follow someone keeps them in sight.
+  it does its own job and nothing else. A direction for Dr Pell is taken from where he is. Anyone
+  in sight can be followed, and the step that's chosen keeps them in sight.
 - **The habits.** In each turn, every creature goes where its habits say, one place at most,
   wherever the player is. That covers how far each goes for corn, which temptation it picks,
   Maureen's shyness, Prudence's fright and Philippa's pursuit. No stop on a round counts until it's
   reached. If the player has left nothing about, only Philippa can stay put, and only when she's
   with the rooster. The habits are written out for the proof in src/habits.stet. Whether that file
-  says what RULES and EXAMINE say is for a reader to judge, and tests only hold their wording still.
+  says what RULES and EXAMINE say is for a reader to judge. Tests hold their wording still, and try
+  what RULES says about being late.
 - **The interference.** Corn goes, the ladder falls and Dr Pell leaves his post exactly when the
   right creature comes to them, and each event names the one who did it. That no event is left out
   is only tested.
@@ -56,9 +58,9 @@ crashes is only tested.
   list and verdict say so is only tested.
 - **Sight** reaches this place and those next door. A place's contents are only listed, and a meal
   is only put into words, if it's in sight. The words for interference that's only heard don't
-  depend on who or where. The notes only learn a stop by seeing the creature at it. The proofs stop
-  at those pieces. That the telling of a turn, a look around and EXAMINE give away nobody who's out
-  of sight is only tested.
+  depend on who or where. The notes learn a stop when they see a creature make it, and never
+  without seeing the creature there. The proofs stop at those pieces. That the telling of a turn, a
+  look around and EXAMINE give away nobody who's out of sight is only tested.
 
 The compiler also checks that a game uses no clock, random number or anything else from outside,
 once it has its seed. So the same seed and the same lines give the same morning.
@@ -74,9 +76,9 @@ go a step at a time. The proofs rely on that.
 
 ## What's only tested
 Besides what's named above: that typing in the printed solution wins, and that the hints agree with
-it. That a command of several turns is done or refused whole. The rest of the narration, including
-the thinning light, the heavens' one sentence, the goat's convictions and the decrees. The table of
-sightings, the map, EXAMINE, UNDO, AGAIN and NEW.
+it. That a command of several turns is done or refused whole, and wastes none of them. The rest of
+the narration, including the thinning light, the heavens' one sentence, the goat's convictions and
+the decrees. The table of sightings, the map, EXAMINE, UNDO, AGAIN and NEW.
 
 ## The code
 In src/, the rules are `grid`, `cast`, `farm` (what a seed decides), `yard` (the habits), `roost`
