@@ -1,21 +1,7 @@
 # Notes
 
 ## Open questions
-- **Must Maureen reach the highest perch, or only wake highest?** The spec says both. Waking
-  highest wins, on any perch. The way to win that every farmyard is sure to have puts her on the
-  highest perch of all, the weathervane.
-- **Does "every creature moves each turn" forbid standing still?** Here it means that every
-  creature follows its habit each turn. Left alone, they all change place every turn. One stays put
-  only because of something that the player did, such as dropping corn at its feet.
-- **Is a farmyard too easy if one well-timed move wins it?** Only the last turn is checked. Of
-  farmyards 1 to 200, at least 53 are won with no ladder, by one handful or one word with Dr Pell
-  earlier on. (In 17: go to the Paddock, and scatter corn at 11:20.) The alternatives are to check
-  every turn, which changes what those seeds deal, or to let only the weathervane win.
-- **Should AGAIN and NEW be harder to type by mistake?** Both drop the morning at once, and UNDO
-  can't bring it back. In many text adventures AGAIN repeats the last command. They could ask first.
-- **May the player know things that they haven't seen?** They always know where the ladder is, and
-  a creature in sight shows its true plan, even if the cause is out of sight. The alternative is to
-  tell only what was last seen, which is harder on the player.
+None.
 
 ## Rules that must always hold
 1. Every farmyard can be won, by commands that I can type, and none is won by just waiting.
@@ -26,9 +12,17 @@
 5. Whoever slept higher ranks higher, and Maureen wins exactly when she slept highest.
 6. The same seed and the same commands always give the same morning.
 7. The heavens get one sentence.
+8. After any move, AGAIN or NEW, UNDO takes me back to the morning that I had, and it plays on from
+   there exactly as it would have.
+9. While I stay in a farmyard, my notes keep every stop that I've seen made there. They never hold
+   anything from another.
 
 ## Other rules
 The game's own RULES, and EXAMINE on each creature, give the habits and how bedtime works. Besides:
+- Waking highest wins, on any perch. The win that every farmyard is sure to have is on the
+  weathervane.
+- Every creature follows its habit each turn, and left alone they all change place. One may stay put
+  because of something that the player did, such as dropping corn at its feet.
 - In a turn the player acts first. Then the creatures all move at once, and then whoever has come to
   corn, a raised ladder or the telescope deals with it. That goes for the last turn too.
 - Of two temptations as near, a creature goes to the more northerly, and then the more westerly.
@@ -51,6 +45,20 @@ The game's own RULES, and EXAMINE on each creature, give the habits and how bedt
 - A farmyard isn't dealt if the ladder, the astronomer or one handful at the ladder's foot, put in
   place on the last turn of an idle morning, would win it. Nor is it if a handful with no ladder up,
   or a word with the astronomer, would win it on that turn.
+- A farmyard that one well-timed handful or word can win, before the last turn, is fair. Finding
+  that moment is the game. Every seed keeps its farmyard.
 - A seed is any 64-bit signed integer. NEW plays the next one.
-- UNDO and AGAIN keep the rounds that the notes have learned, but not the table of sightings.
+- AGAIN and NEW act at once, with no question. If that drops a morning that has begun and hasn't
+  ended, the reply says that UNDO will bring it back. HELP says so too.
+- UNDO goes back through the whole sitting, latest step first, with no limit. A step is a command
+  that took time, an AGAIN or a NEW. AGAIN at 9:00 drops nothing, so it isn't one. NEW always is.
+- Taking back AGAIN or NEW restores the morning that was dropped, with its table of sightings and
+  the goat's record. The game says so, and looks around. After NEW, it gives the farmyard's number.
+- AGAIN, and taking back a move or an AGAIN, keep the rounds that the notes have learned, and leave
+  the hints where they are. The table of sightings is only ever of the morning that's being played.
+- Taking back NEW restores the old farmyard's notes and its place in the hints. Nothing of the
+  abandoned farmyard stays, and another NEW deals it afresh.
+- A morning that had ended comes back ended, and the next UNDO takes back its last command. The
+  ending isn't told again. The look around shows who was where at 11:30, with no hen still eyeing a
+  perch, and then says that it's Wednesday.
 - The game ends on QUIT or at the end of input, with exit code 0, win or lose. Nothing is saved.
