@@ -303,6 +303,16 @@ test "the notes learn from the opening, and from each turn as it ends" {
   }
 }
 
+test "an hour's wait teaches as much as twelve short ones" {
+  set_time_limit(120s)
+  var long = new_game(1)
+  var short = copy long
+  _ = long.reply_to("wait until 10:00")
+  for _ in 0..12 { _ = short.reply_to("wait") }
+  expect long.reply_to("notes").contains("The goat ?, Henhouse, Yard, Dairy, ?, Shed Dr Pell")
+  expect long.reply_to("notes") == short.reply_to("notes")
+}
+
 test "following someone takes you where they're going, and not where they were" {
   // Maureen is about to leave the Yard for the Garden, and the goat the Paddock for the Henhouse.
   farm = sample_farm()
