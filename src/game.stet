@@ -22,11 +22,21 @@ pub type Game {
   puzzle: Puzzle,
   notebook: Notebook,  // outlasts UNDO and AGAIN, as the player's memory does
   scenes: List<Scene> = [],
-  command_starts: List<Turn> = [],  // when each command that took time began
+  steps: List<Step> = [],  // what UNDO can take back, with the latest last
   next_hint: Hint = :aim,
 }
   // There's one scene for each turn, which is what lets UNDO cut them off by the clock.
-  claim every i, scene in @scenes { scene.before.turn == i and scene.after.turn == i + 1 }
+  claim is_one_for_each_turn(@scenes)
+  claim every step in @steps {
+    if step is :again(dropped) { is_one_for_each_turn(dropped) }
+  }
+
+spec fn is_one_for_each_turn(scenes: [Scene]) -> Bool {
+  every i, scene in scenes { scene.before.turn == i and scene.after.turn == i + 1 }
+}
+
+// Each step holds what's needed to take it back.
+type Step = order(start: Turn) | again(dropped: List<Scene>)
 
 // What the program does after a reply.
 pub type Next = carry_on | quit
@@ -62,16 +72,8 @@ pub fn Game.answer(edit self, line: Str, edit page: Page) -> Next uses nothing {
       page.say(@next_hint.text(@puzzle))
       @next_hint = @next_hint.next()
     }
-    :undo => if @command_starts.last() is some(turn) {
-      page.say("The narrator takes that back.")
-      @rewind(turn, edit page)
-    } else {
-      page.say("Nothing has happened yet. It's the best the farm has ever been run.")
-    }
-    :again => {
-      page.say("It is Tuesday again. Only you and your notes remember.")
-      @rewind(0, edit page)
-    }
+    :undo => @undo(edit page)
+    :again => @start_over(edit page)
     :new => self = Game.start(@seed +% 1, edit page)
     :quit => return :quit
   }
@@ -79,10 +81,31 @@ pub fn Game.answer(edit self, line: Str, edit page: Page) -> Next uses nothing {
   :carry_on
 }
 
-fn Game.rewind(edit self, turn: Turn, edit page: Page) {
-  @scenes.truncate(turn)
-  @command_starts.retain(start => start < turn)
+fn Game.start_over(edit self, edit page: Page) {
+  if not @scenes.is_empty() { @steps.push(:again(replace(edit @scenes, []))) }
+  page.say("It is Tuesday again. Only you and your notes remember.")
   narrator.look(edit page, @puzzle.farm, @now())
+}
+
+fn Game.undo(edit self, edit page: Page) {
+  step = @steps.pop() else {
+    page.say("Nothing has happened yet. It's the best the farm has ever been run.")
+    return
+  }
+
+  match take step {
+    :order(start) => {
+      @scenes.truncate(start)
+      page.say("The narrator takes that back.")
+    }
+    :again(dropped) => {
+      @scenes = dropped
+      page.say("The narrator takes that back, and finds the morning where you dropped it.")
+    }
+  }
+
+  narrator.look(edit page, @puzzle.farm, @now())
+  if @now().is_over() { page.say(narrator.excuse(@puzzle.farm, @now(), :too_late)) }
 }
 
 fn Game.reply(self, query: Query, edit page: Page) {
@@ -119,7 +142,7 @@ fn Game.obey(edit self, order: Order, edit page: Page) {
     return
   }
 
-  @command_starts.push(now.turn)
+  @steps.push(:order(now.turn))
   for i, action in actions {
     before = now
     events = now.act(farm, action) catch _ { panic("an errand is refused whole or not at all") }

@@ -16,6 +16,9 @@ fn Game.reply_to(edit self, line: Str) -> Text {
   page.lines.join(" ").words().list().join(" ")
 }
 
+// The replies to several lines, one for each.
+fn Game.replies_to(edit self, lines: [Str]) -> List<Text> { lines.map(line => @reply_to(line)) }
+
 test "looking, asking, mistyping and being refused take no time" {
   var game = new_game()
   line = each(
@@ -121,6 +124,87 @@ test "again gives the same morning, and keeps the notes" {
   _ = game.reply_to("again")
   expect game.now().turn == 0 and game.notebook == notebook
   expect game.reply_to("wait 60") == first
+}
+
+const ladder_to_barn: List<Str> = ["go to dairy", "take ladder", "go to barn"]
+
+test "undo takes back again, and then the commands before it" {
+  set_time_limit(120s)
+  var game = new_game(1)
+  _ = game.replies_to(ladder_to_barn)
+  look = game.reply_to("look")
+  expect look.starts_with("9:20. The Barn.")
+  _ = game.reply_to("again")
+  expect game.reply_to("undo")
+    == "The narrator takes that back, and finds the morning where you dropped it. {look}"
+  expect game.reply_to("i").contains("You are carrying the ladder.")
+  expect game.reply_to("undo").starts_with("The narrator takes that back. 9:10. The Dairy.")
+}
+
+test "a morning that's brought back plays on as it would have" {
+  set_time_limit(120s)
+  var game = new_game(1)
+  _ = game.replies_to(ladder_to_barn)
+  var unbroken = copy game
+  _ = game.replies_to(["again", "undo"])
+  rest: List<Str> = [
+    "ask pell to stand in orchard",
+    "wait until 11:15",
+    "raise ladder",
+    "go to yard",
+    "lay trail to barn",
+  ]
+  replies = game.replies_to(rest)
+  expect replies == unbroken.replies_to(rest) and replies[4].contains("You have won.")
+}
+
+test "undo goes back through both mornings, and the notes keep the rounds from each" {
+  set_time_limit(120s)
+  var game = new_game(1)
+  _ = game.replies_to(["go to dairy", "again", "north"])
+  expect game.reply_to("undo").contains("9:00. The Yard.")
+  expect game.reply_to("undo").contains("9:05. The Dairy.")
+
+  // The rooster's is the sixth column. He was only seen in the morning that has been taken back.
+  notes = game.reply_to("notes")
+  expect notes.contains("9:00 Henhouse Dairy Henhouse Shed Dairy - - Barn 9:05")
+  expect notes.contains("9:05 - Pond - Pond Orchard - - Yard Their rounds")
+  expect notes.contains("The rooster ?, Barn, ?,") and notes.contains("Augusta Dairy, Pond, ?,")
+  expect game.reply_to("undo").contains("9:00. The Yard.")
+  expect game.reply_to("undo").starts_with("Nothing has happened yet.")
+}
+
+test "taking back again leaves the hints where they are" {
+  var game = new_game()
+  _ = game.replies_to(["wait", "hint", "again", "hint", "undo"])
+  expect game.now().turn == 1 and game.reply_to("hint").contains("raise the ladder when it's 11:")
+}
+
+test "the goat's record comes back with the morning" {
+  var game = new_game(146)
+  _ = game.solve()
+  _ = game.reply_to("undo")
+  expect game.eaters().has(:goat)
+  _ = game.replies_to(["again", "undo"])
+  expect game.reply_to("lay trail to barn").contains("The goat, convicted on 2 counts,")
+}
+
+test "a morning that had ended comes back ended, and the ending isn't told again" {
+  set_time_limit(120s)
+  var game = new_game(1)
+  replies = game.replies_to(["wait until 11:30", "again", "undo"])
+  expect replies.join(" ").count("The moon closes") == 1
+  expect replies[2].contains("11:30. The Yard.") and not replies[2].contains("has her eye")
+  expect replies[2].ends_with(game.reply_to("look"))
+  expect game.reply_to("north").starts_with("It is Wednesday")
+  expect game.reply_to("undo").contains("9:00. The Yard.")
+}
+
+test "again at nine isn't a step" {
+  set_time_limit(120s)
+  var game = new_game(1)
+  expect game.replies_to(["again", "again", "undo"])[2].starts_with("Nothing has happened yet.")
+  expect game.replies_to(["wait", "again", "again", "undo"])[3].contains("9:05. The Yard.")
 }
 
 test "new goes on to the next farmyard" {

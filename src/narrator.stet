@@ -63,7 +63,7 @@ pub fn survey(edit page: Page, farm: Farm, now: Morning) {
   }
 
   page.list(entries)
-  if now.turn >= uneasy_turn { sidelong_looks(edit page, farm, now) }
+  if now.turn >= uneasy_turn and not now.is_over() { sidelong_looks(edit page, farm, now) }
 }
 
 fn contents(now: Morning, square: Square) -> Text {
