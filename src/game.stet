@@ -36,7 +36,10 @@ spec fn is_one_for_each_turn(scenes: [Scene]) -> Bool {
 }
 
 // Each step holds what's needed to take it back.
-type Step = order(start: Turn) | again(dropped: List<Scene>)
+type Step =
+  | order(start: Turn)
+  | again(dropped: List<Scene>)
+  | new(left: Game)  // without its steps, which stay in the one list however many NEWs there are
 
 // What the program does after a reply.
 pub type Next = carry_on | quit
@@ -74,7 +77,7 @@ pub fn Game.answer(edit self, line: Str, edit page: Page) -> Next uses nothing {
     }
     :undo => @undo(edit page)
     :again => @start_over(edit page)
-    :new => self = Game.start(@seed +% 1, edit page)
+    :new => @move_on(edit page)
     :quit => return :quit
   }
 
@@ -85,6 +88,13 @@ fn Game.start_over(edit self, edit page: Page) {
   if not @scenes.is_empty() { @steps.push(:again(replace(edit @scenes, []))) }
   page.say("It is Tuesday again. Only you and your notes remember.")
   narrator.look(edit page, @puzzle.farm, @now())
+}
+
+fn Game.move_on(edit self, edit page: Page) {
+  var steps = replace(edit @steps, [])
+  next = Game.start(@seed +% 1, edit page)
+  steps.push(:new(replace(edit self, next)))
+  @steps = steps
 }
 
 fn Game.undo(edit self, edit page: Page) {
@@ -101,6 +111,10 @@ fn Game.undo(edit self, edit page: Page) {
     :again(dropped) => {
       @scenes = dropped
       page.say("The narrator takes that back, and finds the morning where you dropped it.")
+    }
+    :new(left) => {
+      self = Game { ..left, steps: replace(edit @steps, []) }
+      page.say("The narrator takes that back, and returns you to farmyard {@seed}.")
     }
   }
 

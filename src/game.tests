@@ -210,14 +210,53 @@ test "again at nine isn't a step" {
 test "new goes on to the next farmyard" {
   var game = new_game(97)
   _ = game.reply_to("wait")
-  expect game.reply_to("new").contains("Farmyard 98") and game == new_game(98)
+  expect game.reply_to("new").contains("Farmyard 98") and Game { ..game, steps: [] } == new_game(98)
 }
 
 test "new forgets the notes and the hints, and wraps round after the last seed" {
   set_time_limit(120s)
   var game = Game { ..new_game(), seed: Int.max_value() }
   for line in ["hint", "wait 60", "new"] { _ = game.reply_to(line) }
-  expect game == new_game(Int.min_value())
+  expect Game { ..game, steps: [] } == new_game(Int.min_value())
+  expect game.reply_to("undo").contains("farmyard {Int.max_value()}.")
+}
+
+test "undo takes back new, with the notes and the hints, and keeps nothing of the new farmyard" {
+  set_time_limit(120s)
+  var game = new_game(1)
+  first_hint = game.replies_to(["hint", "hint", "wait until 10:00"])[0]
+  before = game
+  notes = game.reply_to("notes")
+  look = game.reply_to("look")
+  expect look.starts_with("10:00. The Yard.")
+  _ = game.replies_to(["new", "hint", "north", "undo"])
+  expect game.reply_to("notes").contains("Denise Dairy, Paddock, ?,")
+  expect game.reply_to("undo")
+    == "The narrator takes that back, and returns you to farmyard 1. {look}"
+  expect game == before and game.reply_to("notes") == notes
+  expect game.reply_to("hint").contains("raise the ladder when it's 11:15")
+
+  expect game.reply_to("new").contains("Farmyard 2 ")
+  expect game.reply_to("notes").contains("Philippa not seen yet")
+  expect game.reply_to("notes").contains("Denise Dairy, ?, ?,")
+  expect game.reply_to("hint") == first_hint
+}
+
+test "new is a step even at nine" {
+  set_time_limit(120s)
+  var game = new_game(1)
+  replies = game.replies_to(["new", "new", "undo", "undo", "undo"])
+  expect replies[2].contains("farmyard 2. 9:00.") and replies[3].contains("farmyard 1. 9:00.")
+  expect replies[4].starts_with("Nothing has happened yet.")
+}
+
+test "a farmyard that was left on Wednesday comes back on Wednesday" {
+  var game = new_game(97)
+  reply = game.replies_to(["wait until 11:30", "new", "undo"])[2]
+  expect reply.contains("farmyard 97. 11:30.") and not reply.contains("The moon closes")
+  expect reply.ends_with(game.reply_to("look"))
+  expect game.reply_to("north").starts_with("It is Wednesday")
+  expect game.reply_to("undo").contains("9:00. The Yard.") and game.seed == 97
 }
 
 test "undo and again take back the sightings, but not the rounds that were learned" {
