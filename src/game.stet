@@ -85,16 +85,27 @@ pub fn Game.answer(edit self, line: Str, edit page: Page) -> Next uses nothing {
 }
 
 fn Game.start_over(edit self, edit page: Page) {
+  dropped = @now()
   if not @scenes.is_empty() { @steps.push(:again(replace(edit @scenes, []))) }
   page.say("It is Tuesday again. Only you and your notes remember.")
   narrator.look(edit page, @puzzle.farm, @now())
+  offer_back(edit page, dropped)
 }
 
 fn Game.move_on(edit self, edit page: Page) {
+  dropped = @now()
   var steps = replace(edit @steps, [])
   next = Game.start(@seed +% 1, edit page)
   steps.push(:new(replace(edit self, next)))
   @steps = steps
+  offer_back(edit page, dropped)
+}
+
+// Dropping a morning halfway through may well have been a slip.
+fn offer_back(edit page: Page, dropped: Morning) {
+  if dropped.turn > 0 and not dropped.is_over() {
+    page.say("(You left a morning unfinished. UNDO will bring it back.)")
+  }
 }
 
 fn Game.undo(edit self, edit page: Page) {

@@ -134,7 +134,7 @@ test "undo takes back again, and then the commands before it" {
   _ = game.replies_to(ladder_to_barn)
   look = game.reply_to("look")
   expect look.starts_with("9:20. The Barn.")
-  _ = game.reply_to("again")
+  expect game.reply_to("again").contains("UNDO")
   expect game.reply_to("undo")
     == "The narrator takes that back, and finds the morning where you dropped it. {look}"
   expect game.reply_to("i").contains("You are carrying the ladder.")
@@ -257,6 +257,21 @@ test "a farmyard that was left on Wednesday comes back on Wednesday" {
   expect reply.ends_with(game.reply_to("look"))
   expect game.reply_to("north").starts_with("It is Wednesday")
   expect game.reply_to("undo").contains("9:00. The Yard.") and game.seed == 97
+}
+
+test "again and new offer undo exactly when the morning had begun and hadn't ended" {
+  var game = new_game(97)
+  (time, is_offered) = each(("9:00", false), ("9:05", true), ("11:25", true), ("11:30", false))
+  _ = game.reply_to("wait until {time}")
+  reply = game.reply_to(each("again", "new"))
+  expect game.now().turn == 0 and reply.contains("UNDO") == is_offered
+  expect reply.ends_with("UNDO will bring it back.)") == is_offered
+}
+
+test "help says that undo brings a dropped morning back" {
+  var game = new_game()
+  expect game.reply_to("help")
+    .contains("undo take back your last move, or bring back the morning that AGAIN or NEW dropped")
 }
 
 test "undo and again take back the sightings, but not the rounds that were learned" {

@@ -24,7 +24,7 @@ pub fn help(edit page: Page) {
     ("notes", "who you saw where, and what you know of their rounds"),
     ("rules", "how hens work"),
     ("hint", "a little help, or SOLUTION for all of it"),
-    ("undo", "take back your last move"),
+    ("undo", "take back your last move, or bring back the morning that AGAIN or NEW dropped"),
     ("again", "start this morning over, or NEW for the next farmyard"),
     ("quit", "leave them to it"),
   ])
