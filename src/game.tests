@@ -351,6 +351,81 @@ test "undo goes back through the commands that took time, one at a time" (lines:
   }
 }
 
+type Typed = line(Line) | wait_for_eclipse | hint | undo | again | new
+type Sitting = List<Typed> where it.size <= 16
+
+// A plain model of the time spent in one farmyard. Its morning is played by a game that's only ever
+// given moves, and never UNDO, AGAIN or NEW.
+data Stay { opening: Game, unbroken: Game, seen: List<Morning>, hints: Int = 0 }
+
+fn Stay.new(seed: Int) -> Stay {
+  opening = new_game(seed)
+  Stay { opening, unbroken: opening, seen: [opening.now()] }
+}
+
+fn Stay.notebook(self) -> Notebook {
+  var notebook = Notebook.new()
+  for then in @seen { notebook.observe(@opening.puzzle.farm, then) }
+  notebook
+}
+
+fn check_against_model(sitting: [Typed]) {
+  // Seed 860 and the next four are found quickly.
+  var stay = Stay.new(860), earlier = List<Stay>()
+  var game = copy stay.opening
+  for typed in sitting {
+    before = stay
+    match typed {
+      :undo | :line(:undo) => {
+        expect game.reply_to("undo").starts_with("Nothing has") == earlier.is_empty()
+        back = earlier.pop() else continue
+        if back.opening.seed == stay.opening.seed {
+          stay.unbroken = back.unbroken
+        } else {
+          stay = back
+        }
+      }
+      :again => {
+        _ = game.reply_to("again")
+        if stay.unbroken.now().turn > 0 { earlier.push(before) }
+        stay.unbroken = stay.opening
+      }
+      :new => {
+        _ = game.reply_to("new")
+        earlier.push(before)
+        stay = Stay.new(stay.opening.seed + 1)
+      }
+      :hint => {
+        _ = game.reply_to("hint")
+        stay.hints += 1
+      }
+      :line(_) | :wait_for_eclipse => {
+        text = if typed is :line(line) { line.text } else { "wait for eclipse" }
+        stay.unbroken.notebook = stay.notebook()
+        expect game.reply_to(text) == stay.unbroken.reply_to(text)
+        stay.seen.append(stay.unbroken.scenes.map(scene => scene.after))
+        if stay.unbroken.now() != before.unbroken.now() { earlier.push(before) }
+      }
+    }
+
+    expect game.seed == stay.opening.seed and game.puzzle == stay.opening.puzzle
+    expect game.scenes == stay.unbroken.scenes and game.notebook == stay.notebook()
+    expect game.next_hint == Hint.all[min(stay.hints, 2)]
+  }
+}
+
+test "a whole sitting agrees with a plain model, and can all be taken back" (sitting: Sitting) {
+  set_time_limit(120s)
+  check_against_model(sitting + List.filled(sitting.size + 1, Typed.undo))
+}
+
+test "any three steps after a first move agree with the model" {
+  set_time_limit(120s)
+  kinds: List<Typed> = [:line(:scatter), :wait_for_eclipse, :again, :new, :undo]
+  steps: List<Typed> = [:line(:north), each(kinds), :hint, each(kinds), each(kinds)]
+  check_against_model(steps + List.filled(5, Typed.undo))
+}
+
 test "after the eclipse, no order changes anything" {
   var game = new_game()
   _ = game.reply_to("wait until 11:30")
