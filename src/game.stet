@@ -1,4 +1,5 @@
 // A sitting at the game: a typed line goes in, and a page comes out.
+import ./cast { Creature }
 import ./command { Order, Query, Target }
 import ./ending
 import ./errand { Errand }
@@ -47,6 +48,12 @@ pub type Next = carry_on | quit
 // Neither this nor `answer` can use a clock, a random number or anything else from outside, so the
 // same seed and the same lines always give the same morning.
 pub fn Game.start(seed: Int, edit page: Page) -> Game uses nothing {
+  // A farmyard is dealt afresh, and its notes hold just what can be seen there at nine.
+  claim result.seed == seed and result.scenes.is_empty() and result.next_hint == :aim
+  claim result.steps.is_empty()
+  claim result.notebook.has_noted(result.puzzle.farm, result.now())
+  claim result.notebook.has_only_noted(result.puzzle.farm, result.now())
+
   var game = Game { seed, puzzle: Puzzle.for_seed(seed), notebook: Notebook.new() }
   game.notebook.observe(game.puzzle.farm, game.now())
   narrator.opening(edit page, game.puzzle.farm, seed)
@@ -61,6 +68,27 @@ pub fn Game.answer(edit self, line: Str, edit page: Page) -> Next uses nothing {
   claim if command.parse(line) is none | some(:query(_) | :hint | :quit) {
     identical(@scenes, old @scenes) and identical(@puzzle, old @puzzle)
   }
+
+  // Nor do they touch the notes, or give UNDO anything to take back.
+  claim if command.parse(line) is none | some(:query(_) | :hint | :quit) {
+    identical(self, Game { ..old self, next_hint: @next_hint })
+  }
+
+  // A move, AGAIN or NEW is one step or changes nothing, and UNDO goes back to before the step.
+  claim if command.parse(line) is some(:order(_) | :again | :new) {
+    identical(self, old self) or @is_one_step_after(old self)
+  }
+
+  claim if not line.is_blank() and command.parse(line) is some(:undo) {
+    every earlier: Game {
+      if (old self).is_one_step_after(earlier) { @is_back_at(earlier) }
+    }
+  }
+
+  // Only NEW, and taking it back, leave a farmyard. Until then, the notes forget nothing.
+  claim command.parse(line) is some(:new)
+    or (command.parse(line) is some(:undo) and (old @steps).last() is some(:new(_)))
+    or (identical(@puzzle, old @puzzle) and @notebook.keeps_all_of(old @notebook))
 
   if line.is_blank() { return :carry_on }
   asked = command.parse(line) else {
@@ -85,6 +113,14 @@ pub fn Game.answer(edit self, line: Str, edit page: Page) -> Next uses nothing {
 }
 
 fn Game.start_over(edit self, edit page: Page) {
+  // Only the morning is dropped, and it's a step unless the clock says 9:00.
+  claim identical(self, Game { ..old self, scenes: [], steps: @steps })
+  claim if (old self).now().turn == 0 {
+    identical(self, old self)
+  } else {
+    @is_one_step_after(old self)
+  }
+
   dropped = @now()
   if not @scenes.is_empty() { @steps.push(:again(replace(edit @scenes, []))) }
   page.say("It is Tuesday again. Only you and your notes remember.")
@@ -93,6 +129,12 @@ fn Game.start_over(edit self, edit page: Page) {
 }
 
 fn Game.move_on(edit self, edit page: Page) {
+  // It's always a step, and no note or hint is carried over to the next farmyard.
+  claim @is_one_step_after(old self)
+  claim @seed == old @seed +% 1 and @scenes.is_empty() and @next_hint == :aim
+  claim @notebook.has_noted(@puzzle.farm, @now())
+  claim @notebook.has_only_noted(@puzzle.farm, @now())
+
   dropped = @now()
   var steps = replace(edit @steps, [])
   next = Game.start(@seed +% 1, edit page)
@@ -109,6 +151,20 @@ fn offer_back(edit page: Page, dropped: Morning) {
 }
 
 fn Game.undo(edit self, edit page: Page) {
+  claim every earlier: Game {
+    if (old self).is_one_step_after(earlier) { @is_back_at(earlier) }
+  }
+
+  claim if (old @steps).is_empty() { identical(self, old self) }
+  claim ending.tell never called
+
+  // Taking back NEW restores the notes and the hints. Otherwise they stay as they are.
+  claim if (old @steps).last() is some(:new(left)) {
+    identical(self, Game { ..left, steps: @steps })
+  } else {
+    identical(self, Game { ..old self, scenes: @scenes, steps: @steps })
+  }
+
   step = @steps.pop() else {
     page.say("Nothing has happened yet. It's the best the farm has ever been run.")
     return
@@ -131,6 +187,27 @@ fn Game.undo(edit self, edit page: Page) {
 
   narrator.look(edit page, @puzzle.farm, @now())
   if @now().is_over() { page.say(narrator.excuse(@puzzle.farm, @now(), :too_late)) }
+}
+
+// Whether the latest step was taken from `earlier`, and holds all that's needed to get back there.
+spec fn Game.is_one_step_after(self, earlier: Game) -> Bool {
+  @steps.size == earlier.steps.size + 1
+    and identical(@steps[..earlier.steps.size], earlier.steps[..])
+    and match @steps[earlier.steps.size] {
+      :order(start) =>
+        @is_in_farmyard_of(earlier) and start <= @scenes.size and @scenes[..start] == earlier.scenes
+      :again(dropped) => @is_in_farmyard_of(earlier) and dropped == earlier.scenes
+      :new(left) => identical(left, Game { ..earlier, steps: [] })
+    }
+}
+
+spec fn Game.is_in_farmyard_of(self, other: Game) -> Bool {
+  @seed == other.seed and identical(@puzzle, other.puzzle)
+}
+
+// Whether it has the same morning, and the same steps left to take back.
+spec fn Game.is_back_at(self, earlier: Game) -> Bool {
+  @is_in_farmyard_of(earlier) and @scenes == earlier.scenes and identical(@steps, earlier.steps)
 }
 
 fn Game.reply(self, query: Query, edit page: Page) {
@@ -160,6 +237,26 @@ fn Game.obey(edit self, order: Order, edit page: Page) {
   claim before ending.tell(_, _, then, _) { then.turn == 30 }
   claim ending.tell.calls.size == if (old @scenes).size < 30 and @scenes.size == 30 { 1 } else { 0 }
 
+  // It's one step if it takes any time.
+  claim @scenes.size >= (old @scenes).size and @is_in_farmyard_of(old self)
+  claim if @scenes.size == (old @scenes).size {
+    identical(self, old self)
+  } else {
+    @is_one_step_after(old self)
+  }
+
+  // However briefly a turn is told, the notes learn every stop that's seen in it, and no other.
+  claim @notebook.keeps_all_of(old @notebook)
+  claim every turn in (old @scenes).size..@scenes.size {
+    @notebook.has_noted(@puzzle.farm, @scenes[turn].after)
+  }
+
+  claim every who: Creature, stop: Int {
+    if @notebook.knows(who, stop) and not (old @notebook).knows(who, stop) {
+      any scene in @scenes { notebook.is_in_view(@puzzle.farm, scene.after, who, stop) }
+    }
+  }
+
   farm = @puzzle.farm
   var now = @now()
   actions = errand_for(farm, now, order).actions(now) catch refusal {
@@ -169,6 +266,12 @@ fn Game.obey(edit self, order: Order, edit page: Page) {
 
   @steps.push(:order(now.turn))
   for i, action in actions {
+    invariant every who: Creature, stop: Int {
+      if @notebook.knows(who, stop) and not (old @notebook).knows(who, stop) {
+        any scene in @scenes { notebook.is_in_view(farm, scene.after, who, stop) }
+      }
+    }
+
     before = now
     events = now.act(farm, action) catch _ { panic("an errand is refused whole or not at all") }
     scene = Scene { before, action, events, after: now }
@@ -177,6 +280,7 @@ fn Game.obey(edit self, order: Order, edit page: Page) {
     scene.tell(edit page, farm, is_brief)
     @scenes.push(scene)
     @notebook.observe(farm, now)
+    prove @scenes[@scenes.size - 1].after == now
   }
 
   if now.is_over() {

@@ -9,6 +9,28 @@ pub type Notebook { stops: Set<(Creature, Int)> = Set() }
 
 pub fn Notebook.new() -> Notebook { Notebook {} }
 
+pub spec fn Notebook.keeps_all_of(self, earlier: Notebook) -> Bool {
+  every seen in earlier.stops { @stops.has(seen) }
+}
+
+// Whether it has the stop of everyone who can now be seen at one.
+pub spec fn Notebook.has_noted(self, farm: Farm, now: Morning) -> Bool {
+  every who: Creature {
+    if is_seen_at_stop(farm, now, who) { @stops.has((who, last_stop(farm, now, who))) }
+  }
+}
+
+pub spec fn Notebook.has_only_noted(self, farm: Farm, now: Morning) -> Bool {
+  every seen in @stops { is_in_view(farm, now, seen.0, seen.1) }
+}
+
+pub spec fn Notebook.knows(self, who: Creature, stop: Int) -> Bool { @stops.has((who, stop)) }
+
+// Whether the player can see the creature, in the place that's this stop of its round.
+pub spec fn is_in_view(farm: Farm, now: Morning, who: Creature, stop: Int) -> Bool {
+  now.sees(now.yard.at(who)) and farm.round(who).get(stop) == now.yard.at(who)
+}
+
 pub fn Notebook.observe(edit self, farm: Farm, now: Morning) {
   // Nothing is forgotten, and a stop is only learned by seeing the creature at it.
   claim every seen in old @stops { @stops.has(seen) }
