@@ -18,3 +18,20 @@ diff first second
 "$PROGRAM" 7 < noise > out
 [ "$(grep -c "doesn't follow" out)" = 2 ]
 expect_text out '9:05.'
+
+# UNDO has no limit. A long sitting can be taken back to its first move, and no further.
+{
+  echo north
+  for _ in $(seq 1 10); do
+    echo new
+    for _ in $(seq 1 200); do printf 'wait until 11:30\nagain\n'; done
+  done
+  for _ in $(seq 1 4012); do echo undo; done
+} > sitting
+"$PROGRAM" 1 < sitting > out
+[ "$(grep -c 'takes that back' out)" = 4011 ]
+[ "$(grep -c 'The moon closes' out)" = 2000 ]
+[ "$(grep -c 'Nothing has happened yet' out)" = 1 ]
+tail -n 30 out > end
+expect_text end 'returns you to farmyard 1.'
+expect_text end '9:05. The Barn.'
