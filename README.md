@@ -13,7 +13,9 @@ goat has nothing else on.
 
 It reads and prints whole lines. Type `help` for the commands, and `rules` for how hens work. Watch
 who goes where (`follow maureen`, `notes`, `map`, `examine denise`), and then arrange matters.
-There's `undo`, `again` and `hint`, and `solution` if you give up. This wins farmyard 1:
+There's `hint`, and `solution` if you give up. `again` starts the morning over, and `new` deals the
+next farmyard. `undo` takes back a move, an `again` or a `new`, as far back as you like. This wins
+farmyard 1:
 
     tmp/main 1 <<END
     go to the dairy
@@ -58,9 +60,17 @@ crashes is only tested.
   list and verdict say so is only tested.
 - **Sight** reaches this place and those next door. A place's contents are only listed, and a meal
   is only put into words, if it's in sight. The words for interference that's only heard don't
-  depend on who or where. The notes learn a stop when they see a creature make it, and never
-  without seeing the creature there. The proofs stop at those pieces. That the telling of a turn, a
-  look around and EXAMINE give away nobody who's out of sight is only tested.
+  depend on who or where. The proofs stop at those pieces. That the telling of a turn, a look around
+  and EXAMINE give away nobody who's out of sight is only tested.
+- **The notes** learn every stop that you see a creature make, at nine and in each turn, however
+  briefly it's told. They never learn one without your seeing the creature there, and forget nothing
+  while you stay in the farmyard. A new farmyard's notes hold only what can be seen there at nine.
+  How they're printed is only tested.
+- **UNDO.** A command that takes time is one step, and so is NEW, and AGAIN unless it's 9:00. UNDO
+  restores the farmyard and every turn of the morning as they were before the latest step, with the
+  earlier steps still there to take back. It never tells the ending. Taking back NEW restores the
+  notes and the place in the hints, and any other UNDO leaves them alone. That the replies from then
+  on are word for word what they would have been is only tested.
 
 The compiler also checks that a game uses no clock, random number or anything else from outside,
 once it has its seed. So the same seed and the same lines give the same morning.
@@ -78,7 +88,8 @@ go a step at a time. The proofs rely on that.
 Besides what's named above: that typing in the printed solution wins, and that the hints agree with
 it. That a command of several turns is done or refused whole, and wastes none of them. The rest of
 the narration, including the thinning light, the heavens' one sentence, the goat's convictions and
-the decrees. The table of sightings, the map, EXAMINE, UNDO, AGAIN and NEW.
+the decrees. The table of sightings, the map and EXAMINE. What UNDO, AGAIN and NEW say, and that
+NEW deals the same farmyard as starting with that seed would.
 
 ## The code
 In src/, the rules are `grid`, `cast`, `farm` (what a seed decides), `yard` (the habits), `roost`
