@@ -16,6 +16,11 @@ None.
    there exactly as it would have.
 9. While I stay in a farmyard, my notes keep every stop that I've seen made there. They never hold
    anything from another.
+10. If I'm told that I can win, then I do win, whether I type in the PLAN or ask for ADVICE before
+    each move. None of those commands is refused.
+11. I'm never told that a morning is lost while any commands could still win it.
+12. Asking for CHANCES, ADVICE or PLAN changes nothing. The morning, my notes, the hints and UNDO go
+    on just as if I hadn't asked.
 
 ## Other rules
 The game's own RULES, and EXAMINE on each creature, give the habits and how bedtime works. Besides:
@@ -33,7 +38,8 @@ The game's own RULES, and EXAMINE on each creature, give the habits and how bedt
   creature in sight looks like doing is true, even if the reason for it is out of sight.
 - The goat is convicted once for each heap that he ate, ladder that he felled and chart that he ate,
   seen or unseen, unless it was taken back.
-- A time in a hint or the solution is the one on the clock when the command is to be typed.
+- A time in a hint, the solution, ADVICE or PLAN is the one on the clock when the command is to be
+  typed.
 - "The perch" is the one where the player is. PUT or SET the ladder somewhere raises it there.
 - Corn that's put in a place is one handful. Corn that's sent to or toward one is a trail.
 - A direction given to the astronomer is taken from where he is.
@@ -61,4 +67,18 @@ The game's own RULES, and EXAMINE on each creature, give the habits and how bedt
 - A morning that had ended comes back ended, and the next UNDO takes back its last command. The
   ending isn't told again. The look around shows who was where at 11:30, with no hen still eyeing a
   perch, and then says that it's Wednesday.
+- CHANCES (or CAN I WIN) says only whether the morning can still be won. ADVICE (or WHAT NOW) gives
+  the next command. PLAN gives every command up to the eclipse, and names Maureen's perch. Waits in
+  a row are one command, and each of its other commands takes one turn.
+- From 11:00 on, those three are exact, and their way is the best: on the weathervane if it can be,
+  and then with the fewest turns that aren't waits. All the other perches count alike.
+- Before 11:00, they give the rest of SOLUTION if everything stands as it does in SOLUTION at that
+  time. Otherwise they give the best way that waits until 11:00, or can't see a way yet.
+- With no way to give, and after a loss, they say how many UNDOs reach the latest point in this
+  morning from which they see one, and the time there. After a win, there's nothing left to arrange.
+- Their answer depends only on the farmyard and on how the morning stands, or on its commands for
+  the count of UNDOs. It may rely on what the player can't see. It never says where a creature is or
+  will be, beyond Maureen's perch and the place in a command to Dr Pell.
+- The prompt that follows a lost ending mentions CHANCES. After 9:00 and before the eclipse,
+  SOLUTION adds that PLAN works from where you are.
 - The game ends on QUIT or at the end of input, with exit code 0, win or lose. Nothing is saved.
