@@ -32,6 +32,12 @@ pub type Action =
   | raise_ladder
   | persuade(Square)
 
+pub const all_actions: List<Action> = [Action.wait]
+  + Direction.all.map(way => Action.walk(way))
+  + Direction.all.map(way => Action.strew(way))
+  + [Action.scatter, :take_ladder, :drop_ladder, :raise_ladder]
+  + List.filled_by(grid.square_count, square => Action.persuade(square))
+
 pub type Refusal =
   | too_late
   | fence

@@ -1,0 +1,174 @@
+// A morning in shorthand, for `search`, which may play ten million turns for one reply.
+//
+// These are the rules of `morning` and `yard` again, in bytes and tables, and with no events. A
+// turn here is several times as quick. Nothing that the player does is played on a sketch.
+import arrays
+import ./cast { Creature }
+import ./farm { Farm }
+import ./grid { Square }
+import ./morning { Action, Morning }
+
+type Spot = u8 where it <= 8     // a square
+type Spots = u16 where it < 512  // a bit for each square
+type Count = u8 where it <= morning.eclipse_turn
+
+pub data Sketch {
+  turn: Count,
+  you: Spot,
+  handfuls: Count,
+  at: [Spot; cast.creature_count],
+  stop: [Count; cast.creature_count],  // the last that each one reached, as a position in its round
+  corn: Spots,
+  ladder: Spot?,  // none while it's carried
+  is_ladder_up: Bool,
+  post: Spot?,
+}
+
+pub fn Sketch.of(farm: Farm, now: Morning) -> Sketch {
+  var at = [Spot(0); cast.creature_count], stop = [Count(0); cast.creature_count], corn: Spots = 0
+  for who in Creature.all {
+    at[Int(who)] = Spot(now.yard.at(who))
+    stop[Int(who)] = Count(now.yard.walkers[Int(who)].stops_made % farm.round(who).size)
+  }
+
+  for square in 0..grid.square_count {
+    if now.yard.corn[square] { corn |= only(Spot(square)) }
+  }
+
+  Sketch {
+    turn: Count(now.turn),
+    you: Spot(now.you),
+    handfuls: Count(now.handfuls),
+    at,
+    stop,
+    corn,
+    ladder: if now.yard.ladder == :carried { none } else { Spot(now.ladder_square()) },
+    is_ladder_up: now.yard.ladder is :standing(_),
+    post: now.yard.post.map(square => Spot(square)),
+  }
+}
+
+pub fn Sketch.is_over(self) -> Bool { @turn == morning.eclipse_turn }
+
+// One turn, or none if the action is refused.
+pub inline fn Sketch.then(self, rounds: Rounds, action: Action) -> Sketch? {
+  if @is_over() { return none }
+  (try @after(action)).tick(rounds)
+}
+
+// The player's half of a turn.
+inline fn Sketch.after(self, action: Action) -> Sketch? {
+  var next = self
+  if action is :walk(way) | :strew(way) { next.you = Spot(try grid.neighbor(@you, way)) }
+  is_carried = @ladder is none
+  is_here = @ladder == @you
+  match action {
+    :wait | :walk(_) => {}
+    :strew(_) | :scatter if @handfuls > 0 => {
+      next.handfuls -= 1
+      next.corn |= only(next.you)
+    }
+    :take_ladder if is_here => (next.ladder, next.is_ladder_up) = (none, false)
+    :drop_ladder if is_carried or (is_here and @is_ladder_up) =>
+      (next.ladder, next.is_ladder_up) = (@you, false)
+    :raise_ladder if is_carried or (is_here and not @is_ladder_up) =>
+      (next.ladder, next.is_ladder_up) = (@you, true)
+    :persuade(square) if distances[@you][@spot(:astronomer)] <= 1 => next.post = Spot(square)
+    else => return none
+  }
+
+  next
+}
+
+// The creatures' half of a turn.
+inline fn Sketch.tick(self, rounds: Rounds) -> Sketch {
+  var next = self
+  for who in Creature.all {
+    due = rounds.due[Int(who)][@stop[Int(who)]]
+    to = @next_spot(who, due.at)
+    next.at[Int(who)] = to
+    next.stop[Int(who)] = if to == due.at { due.stop } else { @stop[Int(who)] }
+    if who != :astronomer { next.corn &= ~only(to) }
+  }
+
+  goat = next.spot(:goat)
+  astronomer = next.spot(:astronomer)
+  if @ladder == goat or @ladder == astronomer { next.is_ladder_up = false }
+  if @post == astronomer and goat == astronomer { next.post = none }
+  next.turn += 1
+  next
+}
+
+inline fn Sketch.next_spot(self, who: Creature, due: Spot) -> Spot {
+  from = @spot(who)
+  var goal = match who {
+    :philippa => @spot(:rooster)
+    :astronomer => @post else due
+    else => due
+  }
+
+  if who.nose is some(nose) {
+    lure = nearest[@lures(who)][from]
+    goal = if lure.steps <= nose { lure.at } else { goal }
+  }
+
+  step = steps_toward[from][goal]
+  if who == :prudence and @post == step and @spot(:astronomer) == step { from } else { step }
+}
+
+// The squares that would tempt this creature, if they were near enough.
+inline fn Sketch.lures(self, who: Creature) -> Spots {
+  match who {
+    :goat if @is_ladder_up and @ladder is some(spot) => @corn | only(spot)
+    :maureen => {
+      rivals = only(@spot(:augusta)) | only(@spot(:denise)) | only(@spot(:prudence))
+      @corn & ~(rivals | only(@spot(:philippa)))
+    }
+    else => @corn
+  }
+}
+
+fn Sketch.spot(self, who: Creature) -> Spot { @at[Int(who)] }
+
+fn only(spot: Spot) -> Spots { u16(1) << spot }
+
+// For each creature and each stop on its round, the stop that comes next.
+pub type Rounds { due: [[Due; morning.eclipse_turn + 1]; cast.creature_count] }
+data Due { stop: Count, at: Spot }
+
+pub fn Rounds.of(farm: Farm) -> Rounds {
+  var due = [[Due { stop: 0, at: 0 }; morning.eclipse_turn + 1]; cast.creature_count]
+  for who in Creature.all {
+    round = farm.round(who)
+    for last in 0..morning.eclipse_turn {
+      stop = (last + 1) % round.size
+      due[Int(who)][last] = Due { stop: Count(stop), at: Spot(round[stop]) }
+    }
+  }
+
+  Rounds { due }
+}
+
+const distances: [[u8; 9]; 9] =
+  arrays.filled_by(from => arrays.filled_by(to => u8(grid.distance(from, to))))
+
+const steps_toward: [[Spot; 9]; 9] =
+  arrays.filled_by(from => arrays.filled_by(to => Spot(grid.step_toward(from, to))))
+
+const nearest: [[Lure; 9]; 512] =
+  arrays.filled_by(spots => arrays.filled_by(from => nearest_of(Spots(spots), from)))
+
+data Lure { at: Spot, steps: u8 }
+
+// Of two as near, it's the first in reading order. With none, it's farther than anyone can smell.
+fn nearest_of(spots: Spots, from: Square) -> Lure {
+  var best = Lure { at: 0, steps: u8.max_value() }
+  for square in 0..grid.square_count {
+    steps = u8(grid.distance(from, square))
+    if spots & only(Spot(square)) != 0 and steps < best.steps {
+      best = Lure { at: Spot(square), steps }
+    }
+  }
+
+  best
+}
