@@ -7,6 +7,7 @@ import ./cast { Creature }
 import ./farm { Farm }
 import ./grid { Square }
 import ./morning { Action, Morning }
+import ./yard { Walker, Yard }
 
 type Spot = u8 where it <= 8     // a square
 type Spots = u16 where it < 512  // a bit for each square
@@ -131,6 +132,41 @@ inline fn Sketch.lures(self, who: Creature) -> Spots {
 fn Sketch.spot(self, who: Creature) -> Spot { @at[Int(who)] }
 
 fn only(spot: Spot) -> Spots { u16(1) << spot }
+
+// Whether another action, that's no more work, is sure to end the morning in the same way. On the
+// last turn, walking is as good as waiting, and Dr Pell only has time for one step.
+pub inline fn Sketch.is_needless(self, action: Action) -> Bool {
+  @turn == morning.eclipse_turn - 1 and match action {
+    :walk(_) => true
+    :persuade(square) => distances[@spot(:astronomer)][square] > 1
+    else => false
+  }
+}
+
+// All that bedtime depends on, as a key that's quick to look up. It has a hex digit for the square
+// where the ladder is up, and then one each for Dr Pell and the hens.
+pub type Ending = u32
+const no_ramp = 9
+
+pub inline fn Sketch.ending(self) -> Ending {
+  var ending: Ending = if @is_ladder_up and @ladder is some(spot) { spot } else { no_ramp }
+  for who in [Creature.astronomer, :philippa, :prudence, :denise, :augusta, :maureen] {
+    ending = ending * 16 + @spot(who)
+  }
+
+  ending
+}
+
+// A yard whose hens go to bed as they do in that ending.
+pub fn yard_for(ending: Ending) -> Yard {
+  var walkers = [Walker { at: 0 }; cast.creature_count], rest = ending
+  for who in [Creature.maureen, :augusta, :denise, :prudence, :philippa, :astronomer] {
+    walkers[Int(who)].at = rest % 16
+    rest /= 16
+  }
+
+  Yard { walkers, ladder: if rest == no_ramp { :carried } else { :standing(rest) } }
+}
 
 // For each creature and each stop on its round, the stop that comes next.
 pub type Rounds { due: [[Due; morning.eclipse_turn + 1]; cast.creature_count] }
