@@ -2,6 +2,7 @@
 import ./farm { Farm }
 import ./grid { Square }
 import ./morning { Action, Morning, Refusal, Turn }
+import ./roost { Berth }
 
 pub type Errand =
   | once(Action)
@@ -46,4 +47,14 @@ pub fn Errand.actions(self, now: Morning) -> List<Action> {
 
 pub fn Errand.run(self, farm: Farm, edit now: Morning) {
   for action in @actions(now) { _ = now.act(farm, action) }
+}
+
+// Who wakes in charge after the plan, and where. It's none if the plan is refused, or stops short.
+pub fn outcome(farm: Farm, start: Morning, plan: [Errand]) -> Berth? {
+  var now = start
+  for errand in plan {
+    errand.run(farm, edit now) catch _ { return none }
+  }
+
+  if now.is_over() { morning.ruler(farm, now.yard) } else { none }
 }

@@ -22,12 +22,7 @@ pub type Puzzle { pub readonly farm: Farm, pub readonly plan: List<Errand> }
 
 // Whether the plan is accepted to the end, and has Maureen wake in charge, on the weathervane.
 pub fn wins(farm: Farm, plan: [Errand]) -> Bool {
-  var now = Morning.new(farm)
-  for errand in plan {
-    errand.run(farm, edit now) catch _ { return false }
-  }
-
-  now.is_over() and morning.ruler(farm, now.yard) == Berth { hen: :maureen, perch: :weathervane }
+  errand.outcome(farm, Morning.new(farm), plan) == Berth { hen: :maureen, perch: :weathervane }
 }
 
 fn is_won_by_waiting(farm: Farm) -> Bool {

@@ -1,0 +1,76 @@
+// How a morning can still be won, as far as the narrator can see.
+import ./cast { Perch }
+import ./errand { Errand }
+import ./farm { Farm }
+import ./morning { Action, Morning, Turn }
+import ./search { Search }
+import ./roost { Berth }
+import ./grid
+
+// From 11:00, there are few enough turns left to try everything.
+const first_searched_turn = 24
+
+// The commands from now to the eclipse, and where Maureen wakes.
+pub data Way { plan: List<Errand>, perch: Perch }
+
+// `solution` wins the search's farm from nine.
+fn way_from(edit search: Search, solution: [Errand], now: Morning) -> Way? {
+  actions = if now.turn >= first_searched_turn {
+    try search.best_way(now)
+  } else {
+    rest_of(search.farm, solution, now) else try way_by_waiting(edit search, now)
+  }
+
+  plan = as_errands(now, actions)
+  some(Berth { hen: :maureen, perch: some(perch) }) =
+    errand.outcome(search.farm, now, plan) else panic("a way that's found wins by the real rules")
+  Way { plan, perch }
+}
+
+// What the solution does next, if it ever has the morning standing just like this.
+fn rest_of(farm: Farm, solution: [Errand], now: Morning) -> List<Action>? {
+  var then = Morning.new(farm), actions = List<Action>(), is_on_course = false
+  {
+    for errand in solution {
+      for action in errand.actions(then) {
+        if then == now { is_on_course = true }
+        if is_on_course { actions.push(action) }
+        _ = then.act(farm, action)
+      }
+    }
+  } catch _ {
+    panic("a puzzle's plan is never refused")
+  }
+
+  if is_on_course { actions } else { none }
+}
+
+fn way_by_waiting(edit search: Search, now: Morning) -> List<Action>? {
+  var later = now
+  Errand.wait_until(first_searched_turn).run(search.farm, edit later) catch _ {
+    panic("a wait for a later time is never refused")
+  }
+
+  List.filled(later.turn - now.turn, Action.wait) + try search.best_way(later)
+}
+
+// An errand for each action, except that waits in a row are one. A step names the place that it
+// leads to, as the solution's do.
+fn as_errands(start: Morning, actions: [Action]) -> List<Errand> {
+  var plan = List<Errand>(), you = start.you
+  for i, action in actions {
+    if action is :walk(way) | :strew(way) {
+      you = grid.neighbor(you, way) else panic("a way never leads into the fence")
+    }
+
+    if action == :wait and plan.last() is some(:wait_until(_)) { _ = plan.pop() }
+    plan.push(match action {
+      :wait => :wait_until(start.turn + i + 1)
+      :walk(_) => :go(you)
+      :strew(_) => :lay_trail(you)
+      else => :once(action)
+    })
+  }
+
+  plan
+}
