@@ -24,6 +24,9 @@ pub type Order =
 // A sentence that stops short, and gets a question back.
 pub type Gap = where_to_go | where_ladder | where_trail | where_to_stand | whom_to_follow
 
+// How much the player wants to be told about winning this morning.
+pub type Question = chances | advice | plan
+
 // What can be answered without changing anything.
 pub type Query =
   | unfinished(Gap)
@@ -38,6 +41,7 @@ pub type Query =
   | rules
   | help
   | solution
+  | ask(Question)
 
 pub type Command = order(Order) | query(Query) | hint | undo | again | new | quit
 
@@ -79,6 +83,9 @@ fn parse_query(said: [Str]) -> Query? {
     ["inventory"] => :inventory
     ["rules"] | ["help", "rules"] => :rules
     ["solution"] => :solution
+    ["chances"] | ["can", "inventory", "win"] => :ask(:chances)  // "I" is short for INVENTORY.
+    ["advice"] | ["what", "now"] => :ask(:advice)
+    ["plan"] => :ask(:plan)
     ["help"] => :help
     else => none
   }

@@ -59,6 +59,11 @@ test query {
   "lay a trail of corn"            => :unfinished(:where_trail)
   "persuade the astronomer to stand somewhere else" => :unfinished(:where_to_stand)
   "?"                              => :help
+  "chances"                        => :ask(:chances)
+  "Can I win?"                     => :ask(:chances)
+  "advice"                         => :ask(:advice)
+  "What now?"                      => :ask(:advice)
+  "PLAN"                           => :ask(:plan)
 }
 
 test "a line that's only partly understood is not understood" {

@@ -1,4 +1,5 @@
 // A sitting at the game: a typed line goes in, and a page comes out.
+import ./advice
 import ./cast { Creature }
 import ./command { Order, Query, Target }
 import ./ending
@@ -10,6 +11,7 @@ import ./hints { Hint }
 import ./morning { Morning, Refusal, Turn }
 import ./narrator { Scene }
 import ./notebook { Notebook }
+import ./outlook { Outlook }
 import ./page { Page }
 import ./puzzle { Puzzle }
 import ./texts
@@ -227,6 +229,7 @@ fn Game.reply(self, query: Query, edit page: Page) {
     :handle(who) => page.say(examine.hands_off(who))
     :climb => page.say("If you woke up highest you'd be in charge, and you've seen the job.")
     :solution => hints.solution(edit page, @puzzle)
+    :ask(question) => advice.tell(edit page, farm, now, question, Outlook.of(@puzzle, now))
     :help => texts.help(edit page)
     :rules => texts.rules(edit page)
   }

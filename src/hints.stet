@@ -32,7 +32,7 @@ pub fn Hint.text(self, puzzle: Puzzle) -> Text {
     }
     :timing => {
       var deeds = List<Text>()
-      for (before, errand) in timeline(puzzle) {
+      for (before, errand) in timeline(farm, Morning.new(farm), puzzle.plan) {
         time = morning.clock(before.turn)
         if errand == :once(:scatter) {
           deeds.push("scatter corn in {named(farm, before.you)} when it's {time}")
@@ -49,16 +49,21 @@ pub fn Hint.text(self, puzzle: Puzzle) -> Text {
 
 pub fn solution(edit page: Page, puzzle: Puzzle) {
   page.say("Here is one way, from the start of the morning. AGAIN will take you there.")
-  page.list(timeline(puzzle)
-    .map(((before, errand)) => { (morning.clock(before.turn), as_typed(puzzle.farm, errand)) }))
+  list_commands(edit page, puzzle.farm, Morning.new(puzzle.farm), puzzle.plan)
+}
+
+// Each errand as it's typed, beside the time to type it.
+pub fn list_commands(edit page: Page, farm: Farm, start: Morning, plan: [Errand]) {
+  page.list(timeline(farm, start, plan)
+    .map(((before, errand)) => { (morning.clock(before.turn), as_typed(farm, errand)) }))
 }
 
 // Each errand of the plan, with the morning as it stands when that errand begins.
-fn timeline(puzzle: Puzzle) -> List<(Morning, Errand)> {
-  var now = Morning.new(puzzle.farm), entries = List<(Morning, Errand)>()
-  for errand in puzzle.plan {
+fn timeline(farm: Farm, start: Morning, plan: [Errand]) -> List<(Morning, Errand)> {
+  var now = start, entries = List<(Morning, Errand)>()
+  for errand in plan {
     entries.push((now, errand))
-    errand.run(puzzle.farm, edit now) catch _ { panic("a puzzle's plan is never refused") }
+    errand.run(farm, edit now) catch _ { panic("a plan that wins is never refused") }
   }
 
   entries

@@ -4,6 +4,7 @@ import ./errand { Errand }
 import ./farm { Farm }
 import ./morning { Action, Morning, Turn }
 import ./search { Search }
+import ./puzzle { Puzzle }
 import ./roost { Berth }
 import ./grid
 
@@ -12,6 +13,21 @@ const first_searched_turn = 24
 
 // The commands from now to the eclipse, and where Maureen wakes.
 pub data Way { plan: List<Errand>, perch: Perch }
+
+pub type Outlook =
+  | won
+  | winnable(Way)
+  | unclear  // It's too early to be sure.
+  | lost
+
+pub fn Outlook.of(puzzle: Puzzle, now: Morning) -> Outlook {
+  var search = Search.new(puzzle.farm)
+  if way_from(edit search, puzzle.plan, now) is some(way) {
+    return if now.is_over() { :won } else { :winnable(way) }
+  }
+
+  if now.turn < first_searched_turn { :unclear } else { :lost }
+}
 
 // `solution` wins the search's farm from nine.
 fn way_from(edit search: Search, solution: [Errand], now: Morning) -> Way? {

@@ -1,5 +1,4 @@
 import ./fixtures { sample_farm }
-import ./puzzle { Puzzle }
 
 test "waits in a row are one command, and a step names where it leads" {
   actions: List<Action> = [

@@ -1,0 +1,152 @@
+// These tests ask the game itself, and type in what it says.
+import ./game { Game }
+
+fn game_after(lines: [Str], seed: Int = 1) -> Game {
+  var page = Page.new()
+  var game = Game.start(seed, edit page)
+  for line in lines { _ = reply(edit game, line) }
+  game
+}
+
+fn page_for(edit game: Game, line: Str) -> Page {
+  var page = Page.new()
+  _ = game.answer(line, edit page)
+  expect page.lines.all(row => row.size <= 79)
+  page
+}
+
+// The reply, with its lines and spacing run together.
+fn reply(edit game: Game, line: Str) -> Text {
+  page_for(edit game, line).lines.join(" ").words().list().join(" ")
+}
+
+// The times and commands that a reply lists.
+fn commands(edit game: Game, line: Str) -> List<(Text, Text)> {
+  page_for(edit game, line).lines.filter(row => row.starts_with("  ")).map(row => {
+    (time, some(typed)) = row.trim().cut(' ') else panic("a row has a time and a command")
+    ("{time}", "{typed.trim()}")
+  })
+}
+
+// Types in each command at its time, and returns the last reply.
+fn type_in(edit game: Game, plan: [(Text, Text)]) -> Text {
+  var last_reply = ""
+  for (time, typed) in plan {
+    expect reply(edit game, "look").starts_with("{time}. ")
+    last_reply = reply(edit game, typed)
+  }
+
+  last_reply
+}
+
+// Asks for ADVICE before each move, and returns the reply to the last move.
+fn follow_advice(edit game: Game) -> Text {
+  var last_reply = ""
+  for _ in 0..30 {
+    next = commands(edit game, "advice")
+    if next.is_empty() { break }
+    expect next.size == 1
+    last_reply = type_in(edit game, next)
+  }
+
+  last_reply
+}
+
+fn is_won_on(perch: Str, ending: Str) -> Bool {
+  ending.contains("1. Maureen {perch},") and ending.contains("You have won.")
+}
+
+fn has_no_wait(plan: [(Text, Text)]) -> Bool {
+  plan.all(((_, typed)) => not typed.starts_with("wait"))
+}
+
+test "CHANCES gives no command, and ADVICE wins from nine" {
+  set_time_limit(120s)
+  var game = game_after([])
+  expect reply(edit game, "chances")
+    == "This morning can still be won. The narrator has checked, and says no more."
+  expect is_won_on("the weathervane", follow_advice(edit game))
+  for question in ["chances", "advice", "plan"] {
+    expect reply(edit game, question).contains("nothing left to arrange")
+  }
+}
+
+test "PLAN wins on a lower perch when it has to, and ADVICE gives only its first command" {
+  set_time_limit(120s)
+  var game = game_after(["wait until 11:20"])
+  expect reply(edit game, "plan")
+    == "Here is a way from where you are. Maureen wakes on Dr Pell's hat, in charge. "
+      + "11:20 lay trail to henhouse 11:25 wait until 11:30"
+  expect reply(edit game, "advice")
+    == "The narrator doesn't like to interfere, but would do this next. 11:20 lay trail to henhouse"
+  expect is_won_on("Dr Pell's hat", type_in(edit game, commands(edit game, "plan")))
+}
+
+test "the weathervane comes first, however much work it is" {
+  set_time_limit(120s)
+  var game = game_after(["wait until 11:00"])
+  expect reply(edit game, "plan").contains("Maureen wakes on the weathervane,")
+  plan = commands(edit game, "plan")
+  expect plan.size == 6 and has_no_wait(plan)
+  expect is_won_on("the weathervane", type_in(edit game, plan))
+}
+
+test "from 11:00 the way is the least work, even if the solution would still do" {
+  set_time_limit(120s)
+  var game = game_after([
+    "go to dairy",
+    "take ladder",
+    "go to barn",
+    "ask pell to stand in orchard",
+    "wait until 11:15",
+  ])
+  plan = commands(edit game, "plan")
+  expect plan.size == 3 and plan.count(((_, typed)) => typed.starts_with("wait")) == 1
+  expect plan.any(((_, typed)) => typed == "raise ladder")
+  expect is_won_on("the weathervane", type_in(edit game, plan))
+  expect reply(edit game, "inventory").contains("5 handfuls")
+}
+
+const corn_wasted: List<Str> = ["wait until 9:30"] + List.filled(6, "scatter corn"[..])
+
+test "a morning isn't called lost before 11:00" {
+  set_time_limit(120s)
+  var game = game_after(corn_wasted)
+  for question in ["chances", "advice", "plan"] {
+    said = reply(edit game, question)
+    expect said.starts_with("The narrator can't see a way yet") and not said.contains("lost")
+  }
+
+  var idle = copy game
+  _ = reply(edit idle, "wait until 10:55")
+  expect reply(edit idle, "chances").starts_with("The narrator can't see a way yet")
+  _ = reply(edit idle, "wait")
+  expect reply(edit idle, "chances").starts_with("This morning is lost.")
+
+  for line in [
+    "go to dairy",
+    "move ladder to garden",
+    "wait until 10:55",
+    "take ladder",
+    "go to pond",
+  ] {
+    _ = reply(edit game, line)
+  }
+
+  expect reply(edit game, "chances").starts_with("This morning can still be won.")
+  expect reply(edit game, "move ladder to henhouse").contains("You have won.")
+}
+
+test "asking leaves the notes, the hints and UNDO as they were" {
+  set_time_limit(120s)
+  var game = game_after(["go to dairy"])
+  before = game
+  notes = reply(edit game, "notes")
+  plan = reply(edit game, "plan")
+  for question in ["chances", "advice"] { _ = reply(edit game, question) }
+  expect game == before and reply(edit game, "notes") == notes
+  expect reply(edit game, "hint").starts_with("At 11:30 you want the ladder up at the Barn")
+  for line in ["again", "undo"] { _ = reply(edit game, line) }
+  expect reply(edit game, "plan") == plan
+  expect reply(edit game, "undo").contains("9:00. The Yard.")
+}
