@@ -3,17 +3,25 @@ import ./command { Question }
 import ./farm { Farm }
 import ./hints
 import ./morning { Morning }
-import ./outlook { Outlook, Way }
+import ./outlook { Outlook, Retreat, Way }
 import ./page { Page }
 
 pub fn tell(edit page: Page, farm: Farm, now: Morning, question: Question, outlook: Outlook) {
   match outlook {
     :won => page.say("Maureen is in charge. There is nothing left to arrange, so please don't.")
     :winnable(way) => give_away(edit page, farm, now, question, way)
-    :unclear =>
-      page.say("The narrator can't see a way yet, but it's early, and there are a lot of hens.")
-    :lost => page.say("This morning is lost. The narrator has been through it twice.")
+    :unclear(retreat) => page.say("""
+      The narrator can't see a way yet, but it's early, and there are a lot of hens.
+      {way_back(retreat)}
+      """)
+    :lost(retreat) =>
+      page.say("This morning is lost. The narrator has been through it twice. {way_back(retreat)}")
   }
+}
+
+fn way_back(retreat: Retreat) -> Text {
+  undos = retreat.undos.with_noun("UNDO", "UNDOs")
+  "{undos} will take you back to {morning.clock(retreat.turn)}, when it could be won."
 }
 
 fn give_away(edit page: Page, farm: Farm, now: Morning, question: Question, way: Way) {

@@ -115,7 +115,12 @@ test "a morning isn't called lost before 11:00" {
   for question in ["chances", "advice", "plan"] {
     said = reply(edit game, question)
     expect said.starts_with("The narrator can't see a way yet") and not said.contains("lost")
+    expect said.ends_with("1 UNDO will take you back to 9:55, when it could be won.")
   }
+
+  var undone = copy game
+  _ = reply(edit undone, "undo")
+  expect type_in(edit undone, commands(edit undone, "plan")).contains("You have won.")
 
   var idle = copy game
   _ = reply(edit idle, "wait until 10:55")
@@ -149,4 +154,89 @@ test "asking leaves the notes, the hints and UNDO as they were" {
   for line in ["again", "undo"] { _ = reply(edit game, line) }
   expect reply(edit game, "plan") == plan
   expect reply(edit game, "undo").contains("9:00. The Yard.")
+}
+
+fn lost_until(retreat: Str) -> Text {
+  "This morning is lost. The narrator has been through it twice. {retreat}, when it could be won."
+}
+
+test "a long wait is one UNDO" {
+  set_time_limit(120s)
+  var game = game_after(["wait until 11:25"])
+  for question in ["chances", "advice", "plan"] {
+    expect reply(edit game, question) == lost_until("1 UNDO will take you back to 9:00")
+  }
+}
+
+test "after a loss, the count of UNDOs leads to the move that lost it" {
+  set_time_limit(120s)
+  var game = game_after(["go to dairy", "move ladder to barn", "wait until 11:15", "wait", "wait"])
+  expect reply(edit game, "wait").contains("Philippa is in charge.")
+  for question in ["chances", "advice", "plan"] {
+    expect reply(edit game, question) == lost_until("3 UNDOs will take you back to 11:15")
+  }
+
+  for _ in 0..2 { _ = reply(edit game, "undo") }
+  expect reply(edit game, "chances") == lost_until("1 UNDO will take you back to 11:15")
+  _ = reply(edit game, "undo")
+  plan = commands(edit game, "plan")
+  expect has_no_wait(plan) and is_won_on("the weathervane", type_in(edit game, plan))
+}
+
+test "only this morning's UNDOs are counted, whatever was dropped or brought back" {
+  set_time_limit(120s)
+  var game = game_after(["north", "wait", "again", "wait until 11:20", "wait"])
+  expected = lost_until("1 UNDO will take you back to 11:20")
+  expect reply(edit game, "chances") == expected
+  for line in [each("again", "new"), "wait", "undo", "undo"] { _ = reply(edit game, line) }
+  expect reply(edit game, "chances") == expected
+}
+
+table Move | text: Str {
+  north    | "n"
+  west     | "w"
+  yard     | "go to yard"
+  fetch    | "take ladder"
+  move     | "move ladder to barn"
+  scatter  | "scatter corn"
+  trail    | "lay trail to barn"
+  call     | "pell, come here"
+  wait     | "wait"
+  late     | "wait until 11:10"
+  undo     | "undo"
+  again    | "again"
+}
+
+type Moves = List<Move> where it.size <= 12
+
+// The count and the time in a reply that has no way to give.
+fn retreat_in(said: Str) -> (Int, Text)? {
+  (before, some(after)) = said.cut_text(" UNDO") else return none
+  undos = try (try before.words().last()).to_int()
+  (_, some(time)) = after.cut_text("back to ") else return none
+  (undos, "{time.cut(',').0}")
+}
+
+test "whatever was done, the UNDOs lead to the latest way, and it wins" (moves: Moves) {
+  set_time_limit(120s)
+
+  // Spending most of the corn makes mornings that are lost, and that are quick to search.
+  var game = game_after(List.filled(4, "scatter corn"[..]) + moves.map(move => move.text), 98)
+  before = game
+  said = reply(edit game, "chances")
+  expect game == before
+  if said.contains("nothing left to arrange") { return }
+  if retreat_in(said) is some((undos, time)) {
+    for left in reverse 0..undos {
+      expect reply(edit game, "undo").contains("{time}. ") == (left == 0)
+      expect retreat_in(reply(edit game, "chances")) == if left > 0 { (left, time) } else { none }
+    }
+  }
+
+  plan = commands(edit game, "plan")
+  expect commands(edit game, "advice") == plan[..1]
+  (_, some(perch)) = reply(edit game, "plan").cut_text("wakes on ") else panic("no perch is named")
+  var advised = copy game
+  expect is_won_on(perch.cut(',').0, type_in(edit game, plan))
+  expect follow_advice(edit advised).contains("You have won.")
 }

@@ -191,6 +191,17 @@ fn Game.undo(edit self, edit page: Page) {
   if @now().is_over() { page.say(narrator.excuse(@puzzle.farm, @now(), :too_late)) }
 }
 
+// Where each UNDO in turn would go, until the next would leave this morning.
+fn Game.earlier_mornings(self) -> List<Morning> {
+  var earlier = List<Morning>()
+  for step in reverse @steps {
+    :order(start) = step else break
+    earlier.push(@scenes[start].before)
+  }
+
+  earlier
+}
+
 // Whether the latest step was taken from `earlier`, and holds all that's needed to get back there.
 spec fn Game.is_one_step_after(self, earlier: Game) -> Bool {
   @steps.size == earlier.steps.size + 1
@@ -229,7 +240,8 @@ fn Game.reply(self, query: Query, edit page: Page) {
     :handle(who) => page.say(examine.hands_off(who))
     :climb => page.say("If you woke up highest you'd be in charge, and you've seen the job.")
     :solution => hints.solution(edit page, @puzzle)
-    :ask(question) => advice.tell(edit page, farm, now, question, Outlook.of(@puzzle, now))
+    :ask(question) =>
+      advice.tell(edit page, farm, now, question, Outlook.of(@puzzle, now, @earlier_mornings()))
     :help => texts.help(edit page)
     :rules => texts.rules(edit page)
   }

@@ -14,19 +14,29 @@ const first_searched_turn = 24
 // The commands from now to the eclipse, and where Maureen wakes.
 pub data Way { plan: List<Errand>, perch: Perch }
 
+// The latest point in the morning from which a way can be seen.
+pub data Retreat { undos: Size, turn: Turn }
+
 pub type Outlook =
   | won
   | winnable(Way)
-  | unclear  // It's too early to be sure.
-  | lost
+  | unclear(Retreat)  // It's too early to be sure.
+  | lost(Retreat)
 
-pub fn Outlook.of(puzzle: Puzzle, now: Morning) -> Outlook {
+// `earlier` is where each UNDO in turn would go, as far back as nine.
+pub fn Outlook.of(puzzle: Puzzle, now: Morning, earlier: [Morning]) -> Outlook {
   var search = Search.new(puzzle.farm)
   if way_from(edit search, puzzle.plan, now) is some(way) {
     return if now.is_over() { :won } else { :winnable(way) }
   }
 
-  if now.turn < first_searched_turn { :unclear } else { :lost }
+  for i, then in earlier {
+    if way_from(edit search, puzzle.plan, then) is none { continue }
+    retreat = Retreat { undos: i + 1, turn: then.turn }
+    return if now.turn < first_searched_turn { :unclear(retreat) } else { :lost(retreat) }
+  }
+
+  panic("the solution is a way from nine")
 }
 
 // `solution` wins the search's farm from nine.
