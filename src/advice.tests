@@ -240,3 +240,30 @@ test "whatever was done, the UNDOs lead to the latest way, and it wins" (moves: 
   expect is_won_on(perch.cut(',').0, type_in(edit game, plan))
   expect follow_advice(edit advised).contains("You have won.")
 }
+
+test "HELP lists all three" {
+  var game = game_after([], 98)
+  expect reply(edit game, "help").contains(
+    "chances, can i win whether this morning can still be won advice, what now the next thing to "
+      + "type plan everything to type,"
+  )
+}
+
+test "the prompt mentions CHANCES after a loss, and not after a win" {
+  var game = game_after([], 98)
+  prompt = "(AGAIN for the same farmyard, NEW for another, or UNDO, HINT or QUIT."
+  expect reply(edit game, "wait until 11:30")
+    .ends_with("{prompt} CHANCES will say how far to go back.)")
+  _ = reply(edit game, "again")
+  expect type_in(edit game, commands(edit game, "solution")).ends_with("won. *** {prompt})")
+}
+
+test "SOLUTION mentions PLAN after nine and before the eclipse, and is otherwise the same" {
+  var game = game_after([], 98)
+  at_nine = reply(edit game, "solution")
+  expect not at_nine.contains("PLAN")
+  (time, is_offered) = each(("9:05", true), ("11:25", true), ("11:30", false))
+  _ = reply(edit game, "wait until {time}")
+  expect reply(edit game, "solution")
+    == at_nine + if is_offered { " (PLAN works from where you are.)" } else { "" }
+}

@@ -239,7 +239,10 @@ fn Game.reply(self, query: Query, edit page: Page) {
     :talk(who) => page.say(examine.small_talk(who))
     :handle(who) => page.say(examine.hands_off(who))
     :climb => page.say("If you woke up highest you'd be in charge, and you've seen the job.")
-    :solution => hints.solution(edit page, @puzzle)
+    :solution => {
+      hints.solution(edit page, @puzzle)
+      if now.turn > 0 and not now.is_over() { page.say("(PLAN works from where you are.)") }
+    }
     :ask(question) =>
       advice.tell(edit page, farm, now, question, Outlook.of(@puzzle, now, @earlier_mornings()))
     :help => texts.help(edit page)
@@ -300,7 +303,7 @@ fn Game.obey(edit self, order: Order, edit page: Page) {
 
   if now.is_over() {
     ending.tell(edit page, farm, now, @scenes.sum(scene => scene.events.count(is_outrage)))
-    page.say("(AGAIN for the same farmyard, NEW for another, or UNDO, HINT or QUIT.)")
+    page.say(texts.what_next(has_won: morning.ruler(farm, now.yard).hen == :maureen))
   } else {
     narrator.survey(edit page, farm, now)
   }

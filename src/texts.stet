@@ -24,6 +24,9 @@ pub fn help(edit page: Page) {
     ("notes", "who you saw where, and what you know of their rounds"),
     ("rules", "how hens work"),
     ("hint", "a little help, or SOLUTION for all of it"),
+    ("chances, can i win", "whether this morning can still be won"),
+    ("advice, what now", "the next thing to type"),
+    ("plan", "everything to type, from now to the eclipse"),
     ("undo", "take back your last move, or bring back the morning that AGAIN or NEW dropped"),
     ("again", "start this morning over, or NEW for the next farmyard"),
     ("quit", "leave them to it"),
@@ -72,6 +75,12 @@ pub fn rules(edit page: Page) {
     ),
     ("Wednesday", "Whoever wakes up highest is in charge, and so on down."),
   ])
+}
+
+// The prompt that follows the ending.
+pub fn what_next(has_won: Bool) -> Text {
+  offer = if has_won { "" } else { " CHANCES will say how far to go back." }
+  "(AGAIN for the same farmyard, NEW for another, or UNDO, HINT or QUIT.{offer})"
 }
 
 pub table question(gap: Gap) -> Str {
