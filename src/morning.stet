@@ -147,6 +147,29 @@ pub fn Morning.act(edit self, farm: Farm, action: Action) -> List<Event> {
   @yard.tick(farm)
 }
 
+// The morning a turn later, or none if the action is refused.
+pub fn Morning.then(self, farm: Farm, action: Action) -> Morning? {
+  var next = self
+  _ = next.act(farm, action) catch _ { return none }
+  next
+}
+
+// The morning after all of the actions, or none if one of them is refused.
+pub spec fn Morning.played(self, farm: Farm, actions: [Action]) -> Morning? {
+  last = actions.last() else return self
+  (try @played(farm, actions[..actions.size - 1])).then(farm, last)
+}
+
+// Whether the eclipse has come, and Maureen is in charge.
+pub spec fn Morning.is_won(self, farm: Farm) -> Bool {
+  @turn == 30 and ruler(farm, @yard).hen == :maureen
+}
+
+// Whether there's anything at all that the player could do from here to win.
+pub spec fn Morning.can_be_won(self, farm: Farm) -> Bool {
+  any actions: [Action] { @played(farm, actions) is some(end) and end.is_won(farm) }
+}
+
 // The player's half of a turn, for an action that isn't refused.
 pub fn Morning.after(self, action: Action) -> Morning {
   // The player never moves a creature by hand.

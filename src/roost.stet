@@ -40,6 +40,8 @@ pub fn settle(sleepers: [Sleeper], offers: [Offer]) -> List<Size?> {
       }
     }
 
+    decreases beds.count(bed => bed is none)
+
     (hen, bed) = next_to_bed(sleepers, offers, beds) else return beds
     beds[hen] = bed
   }

@@ -1,6 +1,8 @@
 // Tries everything that could be done with the rest of a morning, to find the best way to win it.
 //
 // Each turn multiplies the work by about seven, so this is only quick enough for the last few.
+part search_proofs
+
 import ./farm { Farm }
 import ./morning { Action, Morning }
 import ./sketch { Ending, Rounds, Sketch }
@@ -28,25 +30,72 @@ pub type Search {
   mornings: Map<Sketch, Cost> = Map(),
   endings: Map<Ending, Cost> = Map(),
 }
+  claim @rounds.are_those_of(@farm)
+  claim every now, cost in @mornings { costs_at_least(@farm, @rounds, now, cost) }
+  claim every ending, cost in @endings { cost == cost_of_bedtime(@farm, sketch.yard_for(ending)) }
 
 pub fn Search.new(farm: Farm) -> Search { Search { farm, rounds: Rounds.of(farm) } }
 
 // An action for each turn that's left, or none if nothing would win. Of equally good ways, it's the
 // one that waits first.
 pub fn Search.best_way(edit self, now: Morning) -> List<Action>? {
-  var way = List<Action>(), at = Sketch.of(@farm, now)
-  if @least_cost(at) == lost { return none }
+  claim identical(@farm, old @farm)
+
+  // It never gives up on a morning that can be won.
+  claim if result is none { not now.can_be_won(@farm) }
+
+  // Its way wins, and no other win is better.
+  claim if result is some(way) and now.played(@farm, way) is some(end) {
+    end.is_won(@farm) and every other: [Action] {
+      if now.played(@farm, other) is some(others_end) and others_end.is_won(@farm) {
+        rank(@farm, way, end) <= rank(@farm, other, others_end)
+      }
+    }
+  }
+
+  start = Sketch.of(@farm, now)
+  least = @least_cost(start)
+  proof no_win_is_cheaper(@farm, @rounds, start, now, least)
+  if least == lost { return none }
+
+  var way = List<Action>(), at = start, left = least
   while not at.is_over() {
-    (action, next) = @best_turn(at)
+    invariant identical(@farm, old @farm)
+    invariant work(way) + left == least and work(way) <= at.turn
+    invariant if now.played(@farm, way) is some(then) { at.stands_for(@farm, then) }
+    invariant if at.is_over() { left == cost_of_bedtime(@farm, sketch.yard_for(at.ending())) }
+
+    (action, next) = @best_turn(at, left)
+    proof plays_on_alike(@farm, @rounds, now, way, at, action)
     way.push(action)
     at = next
+    left -= cost_of_action(action)
+  }
+
+  prove every end: Morning {
+    if now.played(@farm, way) == end { left == cost_of_bedtime(@farm, end.yard) }
+  } by {
+    sketch.ends_alike(@farm, at, end)
   }
 
   way
 }
 
-fn Search.best_turn(edit self, now: Sketch) -> (Action, Sketch) {
-  least = @least_cost(now)
+// Less is better: the weathervane comes first, and then the fewest turns that aren't waits.
+spec fn rank(farm: Farm, way: [Action], end: Morning) -> (Bool, Int) {
+  (morning.ruler(farm, end.yard).perch != :weathervane, work(way))
+}
+
+spec fn work(way: [Action]) -> Int { way.count(action => action != :wait) }
+
+// The first turn of a way that costs `least`.
+fn Search.best_turn(edit self, now: Sketch, least: Cost) -> (Action, Sketch) {
+  claim identical(@farm, old @farm) and identical(@rounds, old @rounds)
+  claim now.then(@rounds, result.0) == result.1 and cost_of_action(result.0) <= least
+  claim if result.1.is_over() {
+    least == cost_of_action(result.0) + cost_of_bedtime(@farm, sketch.yard_for(result.1.ending()))
+  }
+
   for action in morning.all_actions {
     next = now.then(@rounds, action) else continue
     if cost_of_action(action) + @least_cost(next) == least { return (action, next) }
@@ -56,6 +105,12 @@ fn Search.best_turn(edit self, now: Sketch) -> (Action, Sketch) {
 }
 
 inline fn Search.least_cost(edit self, now: Sketch) -> Cost {
+  claim identical(@farm, old @farm) and identical(@rounds, old @rounds)
+  claim costs_at_least(@farm, @rounds, now, result)
+  claim if now.is_over() {
+    result == cost_of_bedtime(@farm, sketch.yard_for(now.ending()))
+  }
+
   if not now.is_over() { return @least_cost_of_playing_on(now) }
   ending = now.ending()
   if @endings.get(ending) is some(known) { return known }
@@ -65,14 +120,25 @@ inline fn Search.least_cost(edit self, now: Sketch) -> Cost {
 }
 
 fn Search.least_cost_of_playing_on(edit self, now: Sketch) -> Cost {
+  require not now.is_over()
+  claim identical(@farm, old @farm) and identical(@rounds, old @rounds)
+  claim costs_at_least(@farm, @rounds, now, result)
+
   if @mornings.get(now) is some(known) { return known }
   var least: Cost = lost
-  for action in morning.all_actions {
+  for i, action in morning.all_actions {
+    invariant identical(@farm, old @farm) and identical(@rounds, old @rounds)
+    invariant every done in 0..i {
+      tried = morning.all_actions[done]
+      now.is_needless(tried) or starts_at_least(@farm, @rounds, now, tried, least)
+    }
+
     if now.is_needless(action) { continue }
     next = now.then(@rounds, action) else continue
     least = min(least, cost_of_action(action) + @least_cost(next))
   }
 
+  proof enough_was_tried(@farm, @rounds, now, least)
   @mornings[now] = least
   least
 }

@@ -1,11 +1,14 @@
 // A morning in shorthand, for `search`, which may play ten million turns for one reply.
 //
 // These are the rules of `morning` and `yard` again, in bytes and tables, and with no events. A
-// turn here is several times as quick. Nothing that the player does is played on a sketch.
+// turn here is several times as quick, and `sketch_proofs` shows that it comes out the same.
+part sketch_proofs
+
 import arrays
-import ./cast { Creature }
+import ./cast { Creature, Hen }
 import ./farm { Farm }
 import ./grid { Square }
+import ./habits
 import ./morning { Action, Morning }
 import ./yard { Walker, Yard }
 
@@ -25,7 +28,29 @@ pub data Sketch {
   post: Spot?,
 }
 
+pub spec fn Sketch.stands_for(self, farm: Farm, now: Morning) -> Bool {
+  @turn == now.turn and @you == now.you and @handfuls == now.handfuls and @shows(farm, now.yard)
+}
+
+spec fn Sketch.shows(self, farm: Farm, yard: Yard) -> Bool {
+  (every who: Creature { @spot(who) == yard.at(who) })
+    and (every who: Creature {
+      @stop[Int(who)] == yard.walkers[Int(who)].stops_made % farm.round(who).size
+    })
+    and (every square: Square { has(@corn, square) == yard.corn[square] })
+    and (if @post is some(spot) { yard.post == Square(spot) } else { yard.post is none })
+    and match yard.ladder {
+      :lying(square) => @ladder == Spot(square) and not @is_ladder_up
+      :standing(square) => @ladder == Spot(square) and @is_ladder_up
+      :carried => @ladder is none and not @is_ladder_up
+    }
+}
+
+spec fn has(spots: Spots, square: Square) -> Bool { spots & only(Spot(square)) != 0 }
+
 pub fn Sketch.of(farm: Farm, now: Morning) -> Sketch {
+  claim result.stands_for(farm, now)
+
   var at = [Spot(0); cast.creature_count], stop = [Count(0); cast.creature_count], corn: Spots = 0
   for who in Creature.all {
     at[Int(who)] = Spot(now.yard.at(who))
@@ -33,6 +58,10 @@ pub fn Sketch.of(farm: Farm, now: Morning) -> Sketch {
   }
 
   for square in 0..grid.square_count {
+    invariant every other: Square {
+      has(corn, other) == (other < square and now.yard.corn[other])
+    }
+
     if now.yard.corn[square] { corn |= only(Spot(square)) }
   }
 
@@ -53,6 +82,8 @@ pub fn Sketch.is_over(self) -> Bool { @turn == morning.eclipse_turn }
 
 // One turn, or none if the action is refused.
 pub inline fn Sketch.then(self, rounds: Rounds, action: Action) -> Sketch? {
+  claim if result is some(next) { next.turn == @turn + 1 }
+
   if @is_over() { return none }
   (try @after(action)).tick(rounds)
 }
@@ -109,7 +140,7 @@ inline fn Sketch.next_spot(self, who: Creature, due: Spot) -> Spot {
   }
 
   if who.nose is some(nose) {
-    lure = nearest[@lures(who)][from]
+    lure = nearest.lures[@lures(who)][from]
     goal = if lure.steps <= nose { lure.at } else { goal }
   }
 
@@ -143,15 +174,15 @@ pub inline fn Sketch.is_needless(self, action: Action) -> Bool {
   }
 }
 
-// All that bedtime depends on, as a key that's quick to look up. It has a hex digit for the square
-// where the ladder is up, and then one each for Dr Pell and the hens.
+// All that bedtime depends on, as a key that's quick to look up. It's the square where the ladder
+// is up, followed by a digit in base nine each for Dr Pell and the hens.
 pub type Ending = u32
 const no_ramp = 9
 
 pub inline fn Sketch.ending(self) -> Ending {
   var ending: Ending = if @is_ladder_up and @ladder is some(spot) { spot } else { no_ramp }
   for who in [Creature.astronomer, :philippa, :prudence, :denise, :augusta, :maureen] {
-    ending = ending * 16 + @spot(who)
+    ending = ending * grid.square_count + @spot(who)
   }
 
   ending
@@ -161,18 +192,32 @@ pub inline fn Sketch.ending(self) -> Ending {
 pub fn yard_for(ending: Ending) -> Yard {
   var walkers = [Walker { at: 0 }; cast.creature_count], rest = ending
   for who in [Creature.maureen, :augusta, :denise, :prudence, :philippa, :astronomer] {
-    walkers[Int(who)].at = rest % 16
-    rest /= 16
+    walkers[Int(who)].at = rest % grid.square_count
+    rest /= grid.square_count
   }
 
-  Yard { walkers, ladder: if rest == no_ramp { :carried } else { :standing(rest) } }
+  Yard {
+    walkers,
+    ladder: if Square.of(rest) is some(square) { :standing(square) } else { :carried },
+  }
 }
 
 // For each creature and each stop on its round, the stop that comes next.
 pub type Rounds { due: [[Due; morning.eclipse_turn + 1]; cast.creature_count] }
 data Due { stop: Count, at: Spot }
 
+pub spec fn Rounds.are_those_of(self, farm: Farm) -> Bool {
+  every who: Creature {
+    every last in 0..morning.eclipse_turn {
+      stop = (last + 1) % farm.round(who).size
+      @due[Int(who)][last].stop == stop and @due[Int(who)][last].at == farm.round(who)[stop]
+    }
+  }
+}
+
 pub fn Rounds.of(farm: Farm) -> Rounds {
+  claim result.are_those_of(farm)
+
   var due = [[Due { stop: 0, at: 0 }; morning.eclipse_turn + 1]; cast.creature_count]
   for who in Creature.all {
     round = farm.round(who)
@@ -191,13 +236,33 @@ const distances: [[u8; 9]; 9] =
 const steps_toward: [[Spot; 9]; 9] =
   arrays.filled_by(from => arrays.filled_by(to => Spot(grid.step_toward(from, to))))
 
-const nearest: [[Lure; 9]; 512] =
-  arrays.filled_by(spots => arrays.filled_by(from => nearest_of(Spots(spots), from)))
+const nearest = Nearest.new()
+
+// For each set of squares, the one that's nearest to each square.
+type Nearest { lures: [[Lure; 9]; 512] }
+  claim every spots: Spots, from: Square { is_nearest(spots, from, @lures[spots][from]) }
+
+fn Nearest.new() -> Nearest {
+  var lures = [[Lure { at: 0, steps: 0 }; 9]; 512]
+  for spots in 0..512 {
+    invariant every done: Spots, from: Square {
+      if done < spots { is_nearest(done, from, lures[done][from]) }
+    }
+
+    var row = [Lure { at: 0, steps: 0 }; 9]
+    for from in 0..grid.square_count { row[from] = nearest_of(Spots(spots), from) }
+    lures[spots] = row
+  }
+
+  Nearest { lures }
+}
 
 data Lure { at: Spot, steps: u8 }
 
 // Of two as near, it's the first in reading order. With none, it's farther than anyone can smell.
 fn nearest_of(spots: Spots, from: Square) -> Lure {
+  claim is_nearest(spots, from, result)
+
   var best = Lure { at: 0, steps: u8.max_value() }
   for square in 0..grid.square_count {
     steps = u8(grid.distance(from, square))
@@ -207,4 +272,13 @@ fn nearest_of(spots: Spots, from: Square) -> Lure {
   }
 
   best
+}
+
+spec fn is_nearest(spots: Spots, from: Square, lure: Lure) -> Bool {
+  (lure.steps == 255 or (has(spots, lure.at) and lure.steps == grid.distance(from, lure.at)))
+    and every other: Square {
+      if has(spots, other) {
+        (Int(lure.steps), Int(lure.at)) <= (grid.distance(from, other), other)
+      }
+    }
 }
