@@ -14,6 +14,10 @@ const first_searched_turn = 24
 // The commands from now to the eclipse, and where Maureen wakes.
 pub data Way { plan: List<Errand>, perch: Perch }
 
+spec fn Way.wins(self, farm: Farm, now: Morning) -> Bool {
+  errand.outcome(farm, now, @plan) == Berth { hen: :maureen, perch: @perch }
+}
+
 // The latest point in the morning from which a way can be seen.
 pub data Retreat { undos: Size, turn: Turn }
 
@@ -25,12 +29,36 @@ pub type Outlook =
 
 // `earlier` is where each UNDO in turn would go, as far back as nine.
 pub fn Outlook.of(puzzle: Puzzle, now: Morning, earlier: [Morning]) -> Outlook {
-  var search = Search.new(puzzle.farm)
-  if way_from(edit search, puzzle.plan, now) is some(way) {
-    return if now.is_over() { :won } else { :winnable(way) }
+  // If I'm told that I can win, then the plan is accepted to the end, and wins on that perch.
+  claim if result is :winnable(way) { way.wins(puzzle.farm, now) }
+
+  // I'm never told that a morning is lost while anything could still win it, or before 11:00.
+  claim if result is :lost(_) { now.turn >= 24 and not now.can_be_won(puzzle.farm) }
+
+  // From 11:00, the answer is never in doubt.
+  claim if result is :unclear(_) { now.turn < 24 }
+  claim (result is :won) == now.is_won(puzzle.farm)
+
+  // The UNDOs lead to a point that has a way, and pass none from 11:00 on that could be won.
+  claim if result is :lost(retreat) | :unclear(retreat) {
+    1 <= retreat.undos <= earlier.size
+      and retreat.turn == earlier[retreat.undos - 1].turn
+      and (any way: Way { way.wins(puzzle.farm, earlier[retreat.undos - 1]) })
+      and every passed in earlier[..retreat.undos - 1] {
+        passed.turn < 24 or not passed.can_be_won(puzzle.farm)
+      }
   }
 
+  if now.is_over() and morning.ruler(puzzle.farm, now.yard).hen == :maureen { return :won }
+  var search = Search.new(puzzle.farm)
+  if way_from(edit search, puzzle.plan, now) is some(way) { return :winnable(way) }
+
   for i, then in earlier {
+    invariant identical(search.farm, puzzle.farm)
+    invariant every passed in earlier[..i] {
+      passed.turn < 24 or not passed.can_be_won(puzzle.farm)
+    }
+
     if way_from(edit search, puzzle.plan, then) is none { continue }
     retreat = Retreat { undos: i + 1, turn: then.turn }
     return if now.turn < first_searched_turn { :unclear(retreat) } else { :lost(retreat) }
@@ -41,6 +69,10 @@ pub fn Outlook.of(puzzle: Puzzle, now: Morning, earlier: [Morning]) -> Outlook {
 
 // `solution` wins the search's farm from nine.
 fn way_from(edit search: Search, solution: [Errand], now: Morning) -> Way? {
+  claim identical(search.farm, old search.farm)
+  claim if result is some(way) { way.wins(search.farm, now) }
+  claim if result is none and now.turn >= 24 { not now.can_be_won(search.farm) }
+
   actions = if now.turn >= first_searched_turn {
     try search.best_way(now)
   } else {
