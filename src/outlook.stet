@@ -54,7 +54,6 @@ pub fn Outlook.of(puzzle: Puzzle, now: Morning, earlier: [Morning]) -> Outlook {
   if way_from(edit search, puzzle.plan, now) is some(way) { return :winnable(way) }
 
   for i, then in earlier {
-    invariant identical(search.farm, puzzle.farm)
     invariant every passed in earlier[..i] {
       passed.turn < 24 or not passed.can_be_won(puzzle.farm)
     }

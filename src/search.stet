@@ -60,9 +60,9 @@ pub fn Search.best_way(edit self, now: Morning) -> List<Action>? {
 
   var way = List<Action>(), at = start, left = least
   while not at.is_over() {
-    invariant identical(@farm, old @farm)
-    invariant work(way) + left == least and work(way) <= at.turn
+    // The sketch keeps in step with the real morning, and the way is on course to cost `least`.
     invariant if now.played(@farm, way) is some(then) { at.stands_for(@farm, then) }
+    invariant work(way) + left == least and work(way) <= at.turn
     invariant if at.is_over() { left == cost_of_bedtime(@farm, sketch.yard_for(at.ending())) }
 
     (action, next) = @best_turn(at, left)
@@ -127,9 +127,8 @@ fn Search.least_cost_of_playing_on(edit self, now: Sketch) -> Cost {
   if @mornings.get(now) is some(known) { return known }
   var least: Cost = lost
   for i, action in morning.all_actions {
-    invariant identical(@farm, old @farm) and identical(@rounds, old @rounds)
-    invariant every done in 0..i {
-      tried = morning.all_actions[done]
+    // No way that starts with an action that has been tried is any cheaper.
+    invariant every tried in morning.all_actions[..i] {
       now.is_needless(tried) or starts_at_least(@farm, @rounds, now, tried, least)
     }
 

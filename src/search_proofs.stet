@@ -46,15 +46,11 @@ proof fn enough_was_tried(farm: Farm, rounds: Rounds, now: Sketch, cost: Int) {
 
   claim costs_at_least(farm, rounds, now, cost)
 
-  prove every action: Action { morning.all_actions.has(action) }
   prove every action: Action {
     if now.is_needless(action) { starts_at_least(farm, rounds, now, action, cost) }
   } by {
     sketch.needless_ends_alike(rounds, now, action)
-    prove starts_at_least(farm, rounds, now, now.instead_of(action), cost)
   }
-
-  prove every action: Action { starts_at_least(farm, rounds, now, action, cost) }
 }
 
 // What's true of the sketch is true of the real morning.
@@ -104,7 +100,6 @@ proof fn floor_carries_on(
   last = way.last() else return
   before = way[..way.size - 1]
   floor_carries_on(farm, rounds, start, now, cost, before)
-  prove work(way) == work(before) + cost_of_action(last)
   if now.played(farm, before) is some(then) and sketched(rounds, start, before) is some(at) {
     sketch.plays_alike(farm, rounds, at, then, last)
   }

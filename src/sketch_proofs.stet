@@ -122,19 +122,7 @@ pub proof fn ends_alike(farm: Farm, sketch: Sketch, now: Morning) {
   require sketch.stands_for(farm, now)
   claim morning.ruler(farm, yard_for(sketch.ending())) == morning.ruler(farm, now.yard)
 
-  ending_reads_back(sketch)
   beds_alike(farm, yard_for(sketch.ending()), now.yard)
-}
-
-proof fn ending_reads_back(sketch: Sketch) {
-  claim every who: Creature {
-    who is :rooster | :goat or yard_for(sketch.ending()).at(who) == sketch.spot(who)
-  }
-
-  claim every square: Square {
-    (yard_for(sketch.ending()).ladder == :standing(square))
-      == (sketch.is_ladder_up and sketch.ladder == Spot(square))
-  }
 }
 
 proof fn beds_alike(farm: Farm, one: Yard, other: Yard) {
