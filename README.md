@@ -28,6 +28,19 @@ farmyard 1:
     lay a trail of corn to the barn
     END
 
+If you're stuck partway through a morning, `chances` says whether it can still be won, `advice`
+gives the next command, and `plan` gives them all. When there's no way to give, they say how many
+`undo`s will reach one. They take no time.
+
+From 11:00 on they're exact, and give the best way: on the weathervane if possible, and then with
+the least work. **Before 11:00 they can miss a way.** They only look at following `solution`, if the
+morning has so far, and at waiting until 11:00. If neither wins, they say that they can't see a way
+yet, and never that the morning is lost.
+
+A reply usually takes about a tenth of a second, or less. The slowest that was measured took 0.65
+seconds and 26 MB, on one core of a Xeon server. It came after a morning that was chosen to be slow,
+in which all thirty commands had to be searched from. That morning is in test/advice.sh.
+
 ## What's proved
 These hold for every farmyard and every state of play, in any call that returns. That the game never
 crashes is only tested.
@@ -71,6 +84,13 @@ crashes is only tested.
   earlier steps still there to take back. It never tells the ending. Taking back NEW restores the
   notes and the place in the hints, and any other UNDO leaves them alone. That the replies from then
   on are word for word what they would have been is only tested.
+- **CHANCES, ADVICE and PLAN.** A morning is only found to be lost from 11:00 on, and only if no
+  series of actions at all would win it. From 11:00 on, the answer is never "can't see a way", and
+  the actions that the search finds are the best: no win beats them for the weathervane, or matches
+  them for that with fewer turns that aren't waits. The point to go back to has a way to win, and
+  none that's passed over from 11:00 on does. Asking changes nothing: not the morning, the notes,
+  the hints or UNDO. The search plays a quicker copy of the rules, which is proved to agree with the
+  real ones on every action that they accept. The rest is checked or tested, as below.
 
 The compiler also checks that a game uses no clock, random number or anything else from outside,
 once it has its seed. So the same seed and the same lines give the same morning.
@@ -80,6 +100,10 @@ Before a farmyard is dealt, the game plays a plan through the real rules and see
 the weathervane. It plays an idle morning, and each last-turn trick in NOTES.md, and sees her lose.
 It's proved that no farmyard skips those checks, but that they try the right things is only tested.
 If a seed's search finds nothing, it gets a reserve farmyard that has passed them.
+
+Before CHANCES, ADVICE or PLAN says that a morning can be won, the game plays the plan through the
+real rules, and sees it accepted to the end and Maureen wake in charge on the perch that's named.
+It's proved that no answer skips that check. A plan that failed it would stop the game.
 
 Each farm is also checked to have every place and every hen once, with Maureen last, and rounds that
 go a step at a time. The proofs rely on that.
@@ -91,8 +115,16 @@ the narration, including the thinning light, the heavens' one sentence, the goat
 the decrees. The table of sightings, the map and EXAMINE. What UNDO, AGAIN and NEW say, and that
 NEW deals the same farmyard as starting with that seed would.
 
+For CHANCES, ADVICE and PLAN: that the search's actions are written as commands for just those
+turns, and that typing them in wins, as does asking for ADVICE before each move. That the ways
+promised before 11:00 are seen. That the points which are counted are the ones that UNDO goes to.
+The words of the replies, and which of them goes with which answer.
+
 ## The code
 In src/, the rules are `grid`, `cast`, `farm` (what a seed decides), `yard` (the habits), `roost`
 (bedtime), `morning` (a turn) and `errand` (a command's turns). `puzzle` finds a farm that can be
-won. `command` reads a line, `game` answers it, and only `main` does input and output. `habits` and
-`bedtime` state the rules again for the proofs, and never run. The other modules are the words.
+won. `outlook` finds a way from the middle of a morning, with `search`, which tries everything on a
+`sketch`. That's the rules again in a quicker form, so a change to them has to be made there too, or
+its proof fails. `command` reads a line, `game` answers it, and only `main` does input and output.
+`habits` and `bedtime` state the rules again for the proofs, and never run, and nor do the `_proofs`
+files. The other modules are the words.

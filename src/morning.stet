@@ -32,6 +32,7 @@ pub type Action =
   | raise_ladder
   | persuade(Square)
 
+// Waiting comes first, so that it's what a search picks among equals.
 pub const all_actions: List<Action> = [Action.wait]
   + Direction.all.map(way => Action.walk(way))
   + Direction.all.map(way => Action.strew(way))
