@@ -2,11 +2,11 @@
 import ./cast { Perch }
 import ./errand { Errand }
 import ./farm { Farm }
+import ./grid
 import ./morning { Action, Morning, Turn }
-import ./search { Search }
 import ./puzzle { Puzzle }
 import ./roost { Berth }
-import ./grid
+import ./search { Search }
 
 // From 11:00, there are few enough turns left to try everything.
 const first_searched_turn = 24

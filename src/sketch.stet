@@ -4,7 +4,6 @@
 // turn here is several times as quick, and `sketch_proofs` shows that it comes out the same.
 part sketch_proofs
 
-import arrays
 import ./cast { Creature, Hen }
 import ./farm { Farm }
 import ./grid { Square }
@@ -230,11 +229,17 @@ pub fn Rounds.of(farm: Farm) -> Rounds {
   Rounds { due }
 }
 
-const distances: [[u8; 9]; 9] =
-  arrays.filled_by(from => arrays.filled_by(to => u8(grid.distance(from, to))))
+const distances = for_each_pair((from, to) => grid.distance(from, to))
+const steps_toward = for_each_pair((from, to) => grid.step_toward(from, to))
 
-const steps_toward: [[Spot; 9]; 9] =
-  arrays.filled_by(from => arrays.filled_by(to => Spot(grid.step_toward(from, to))))
+fn for_each_pair(answer: fn(Square, Square) -> Square) -> [[Spot; 9]; 9] {
+  var answers = [[Spot(0); 9]; 9]
+  for from in 0..grid.square_count {
+    for to in 0..grid.square_count { answers[from][to] = Spot(answer(from, to)) }
+  }
+
+  answers
+}
 
 const nearest = Nearest.new()
 
