@@ -21,6 +21,9 @@ None.
 11. I'm never told that a morning is lost while any commands could still win it.
 12. Asking for CHANCES, ADVICE or PLAN changes nothing. The morning, my notes, the hints and UNDO go
     on just as if I hadn't asked.
+13. The goat never fells a ladder in a turn when I'm holding it.
+14. In a morning when I never hold the ladder, every creature does just what it did before there was
+    a HOLD LADDER.
 
 ## Other rules
 The game's own RULES, and EXAMINE on each creature, give the habits and how bedtime works. Besides:
@@ -33,6 +36,13 @@ The game's own RULES, and EXAMINE on each creature, give the habits and how bedt
 - Of two temptations as near, a creature goes to the more northerly, and then the more westerly.
 - If several creatures reach corn together, the goat eats it, or else the senior hen, or else the
   rooster. A heap goes in one meal, however many handfuls are in it.
+- HOLD LADDER (or STEADY LADDER) takes one turn, and lasts for just that turn, even the last. The
+  ladder has to be up where the player is. Raising it isn't holding it. If it's lying there or being
+  carried, the player is told to raise it first. Any other refusal is the one that RAISE LADDER gets.
+- A held ladder still tempts the goat. In each turn that he's with it, he eats any corn there, and
+  is said to try the ladder and fail. Trying isn't a count against him.
+- Dr Pell takes down a ladder even if it's held. If the goat is there too, the goat tries it first
+  and fails, and it's Dr Pell who did it. If nobody is holding it, it's the goat who did.
 - The player sees their own place and those next door, and hears the goat's or the astronomer's
   interference from anywhere. They always know where the ladder is, and whether it's up. What a
   creature in sight looks like doing is true, even if the reason for it is out of sight.
@@ -52,7 +62,8 @@ The game's own RULES, and EXAMINE on each creature, give the habits and how bedt
   place on the last turn of an idle morning, would win it. Nor is it if a handful with no ladder up,
   or a word with the astronomer, would win it on that turn.
 - A farmyard that one well-timed handful or word can win, before the last turn, is fair. Finding
-  that moment is the game. Every seed keeps its farmyard.
+  that moment is the game. Every seed keeps its farmyard, its hints and its SOLUTION, so dealing
+  takes no account of holding the ladder, and no hint or SOLUTION uses it.
 - A seed is any 64-bit signed integer. NEW plays the next one.
 - AGAIN and NEW act at once, with no question. If that drops a morning that has begun and hasn't
   ended, the reply says that UNDO will bring it back. HELP says so too.
@@ -71,7 +82,8 @@ The game's own RULES, and EXAMINE on each creature, give the habits and how bedt
   the next command. PLAN gives every command up to the eclipse, and names Maureen's perch. Waits in
   a row are one command, and each of its other commands takes one turn.
 - From 11:00 on, those three are exact, and their way is the best: on the weathervane if it can be,
-  and then with the fewest turns that aren't waits. All the other perches count alike.
+  and then with the fewest turns that aren't waits. All the other perches count alike. They try
+  holding the ladder like anything else, and it isn't a wait.
 - Before 11:00, they give the rest of SOLUTION if everything stands as it does in SOLUTION at that
   time. Otherwise they give the best way that waits until 11:00, or can't see a way yet.
 - With no way to give, and after a loss, they say how many UNDOs reach the latest point in this
