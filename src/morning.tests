@@ -1,3 +1,4 @@
+import random
 import ./cast { Hen }
 import ./fixtures { drawn, sample_farm }
 
@@ -69,4 +70,35 @@ test "bedtime agrees with a plain model, wherever everything is" (seed: Int, yar
   expected = model_berths(farm, yard)
   expect berths(farm, yard) == expected
   expect ruler(farm, yard) == expected.max_by(berth => berth.feet())
+}
+
+// A number that stands for where everyone went and what they did, in a morning of random meddling
+// with the ladder, the corn and Dr Pell.
+fn fingerprint(seed: Int) -> Int {
+  farm = drawn(seed)
+  var rng = random.new(seed), now = Morning.new(farm), print = 0
+  for way in grid.route(now.you, farm.ladder) { _ = now.act(farm, :walk(way)) }
+  while not now.is_over() {
+    way = Direction.all[rng.below(4)]
+    actions: List<Action> = [
+      :wait,
+      :walk(way),
+      :strew(way),
+      :scatter,
+      :take_ladder,
+      :drop_ladder,
+      :raise_ladder,
+      :persuade(rng.below(grid.square_count)),
+    ]
+    events = now.act(farm, actions[rng.below(actions.size)]) catch _ { continue }
+    for byte in "{now.yard} {events}".bytes { print = (print * 257 + byte) % 1_000_000_007 }
+  }
+
+  print
+}
+
+// The sum was recorded before there was a HOLD LADDER.
+test "if the ladder is never held, every creature does what it always did" {
+  set_time_limit(120s)
+  expect List.filled_by(200, seed => fingerprint(seed)).sum() == 95_950_833_774
 }
