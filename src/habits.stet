@@ -95,11 +95,12 @@ pub spec fn has_diner_in(farm: Farm, yard: Yard, square: Square) -> Bool {
 
 // What's left of the player's work in `before`, once the creatures have come to where they are
 // in `after`. Nothing else touches it.
-pub spec fn is_undone(farm: Farm, before: Yard, after: Yard) -> Bool {
+pub spec fn is_undone(farm: Farm, before: Yard, after: Yard, is_ladder_held: Bool) -> Bool {
   goat = after.at(:goat)
   astronomer = after.at(:astronomer)
   ladder: Ladder = match before.ladder {
-    :standing(square) if square == goat or square == astronomer => :lying(square)
+    :standing(square) if (square == goat and not is_ladder_held) or square == astronomer =>
+      :lying(square)
     else => before.ladder
   }
 
@@ -112,12 +113,24 @@ pub spec fn is_undone(farm: Farm, before: Yard, after: Yard) -> Bool {
 }
 
 // Whether this is what happened between the two, so that nobody is blamed for another's deed.
-pub spec fn has_happened(farm: Farm, before: Yard, after: Yard, event: Event) -> Bool {
+pub spec fn has_happened(
+  farm: Farm,
+  before: Yard,
+  after: Yard,
+  is_ladder_held: Bool,
+  event: Event,
+) -> Bool {
   match event {
     :ate(who, square) => before.corn[square] and eats_first(farm, after, square, who)
     :felled_ladder(who, square) => before.ladder == :standing(square)
       and after.at(who) == square
-      and who == if after.at(:goat) == square { Creature.goat } else { :astronomer }
+      and who
+        == if after.at(:goat) == square and not is_ladder_held {
+          Creature.goat
+        } else {
+          :astronomer
+        }
+    :tried_ladder => is_ladder_held and before.ladder == :standing(after.at(:goat))
     :ate_chart(square) =>
       before.post == square and after.at(:astronomer) == square and after.at(:goat) == square
   }

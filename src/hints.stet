@@ -83,6 +83,7 @@ fn as_typed(farm: Farm, errand: Errand) -> Text {
     :once(:take_ladder) => "take ladder"
     :once(:drop_ladder) => "drop ladder"
     :once(:raise_ladder) => "raise ladder"
+    :once(:hold_ladder) => "hold ladder"
     :once(:persuade(post)) => "ask pell to stand in {farm.place(post).name}"
   }
 }

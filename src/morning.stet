@@ -30,6 +30,7 @@ pub type Action =
   | take_ladder
   | drop_ladder
   | raise_ladder
+  | hold_ladder
   | persuade(Square)
 
 // Waiting comes first, so that it's what a search picks among equals.
@@ -38,6 +39,7 @@ pub const all_actions: List<Action> = [Action.wait]
   + Direction.all.map(way => Action.strew(way))
   + [Action.scatter, :take_ladder, :drop_ladder, :raise_ladder]
   + List.filled_by(grid.square_count, square => Action.persuade(square))
+  + [Action.hold_ladder]
 
 pub type Refusal =
   | too_late
@@ -47,6 +49,7 @@ pub type Refusal =
   | ladder_in_hand
   | ladder_already_down
   | ladder_already_up
+  | ladder_not_up
   | out_of_earshot
   | out_of_sight
   | time_has_passed
@@ -92,6 +95,7 @@ pub fn Morning.refusal(self, action: Action) -> Refusal? {
       :take_ladder => @yard.ladder == :lying(@you) or @yard.ladder == :standing(@you)
       :drop_ladder => @yard.ladder == :carried or @yard.ladder == :standing(@you)
       :raise_ladder => @yard.ladder == :carried or @yard.ladder == :lying(@you)
+      :hold_ladder => @yard.ladder == :standing(@you)
       :persuade(_) => grid.distance(@you, @yard.at(:astronomer)) <= 1
     })
 
@@ -99,10 +103,12 @@ pub fn Morning.refusal(self, action: Action) -> Refusal? {
   match action {
     :walk(way) | :strew(way) if grid.neighbor(@you, way) is none => :fence
     :strew(_) | :scatter if @handfuls == 0 => :no_corn
-    :take_ladder | :drop_ladder | :raise_ladder if @ladder_square() != @you => :ladder_elsewhere
+    :take_ladder | :drop_ladder | :raise_ladder | :hold_ladder if @ladder_square() != @you =>
+      :ladder_elsewhere
     :take_ladder if @yard.ladder == :carried => :ladder_in_hand
     :drop_ladder if @yard.ladder == :lying(@you) => :ladder_already_down
     :raise_ladder if @yard.ladder == :standing(@you) => :ladder_already_up
+    :hold_ladder if @yard.ladder != :standing(@you) => :ladder_not_up
     :persuade(_) if not @sees(@yard.at(:astronomer)) => :out_of_earshot
     else => none
   }
@@ -136,16 +142,22 @@ pub fn Morning.act(edit self, farm: Farm, action: Action) -> List<Event> {
   claim if succeeds {
     @you == (old self).after(action).you
       and @handfuls == (old self).after(action).handfuls
-      and habits.is_undone(farm, (old self).after(action).yard, @yard)
+      and habits.is_undone(farm, (old self).after(action).yard, @yard, action == :hold_ladder)
       and every event in result {
-        habits.has_happened(farm, (old self).after(action).yard, @yard, event)
+        habits.has_happened(
+          farm,
+          (old self).after(action).yard,
+          @yard,
+          action == :hold_ladder,
+          event,
+        )
       }
   }
 
   if @refusal(action) is some(reason) { fail reason }
   self = @after(action)
   @turn += 1
-  @yard.tick(farm)
+  @yard.tick(farm, is_ladder_held: action == :hold_ladder)
 }
 
 // The morning a turn later, or none if the action is refused.
@@ -202,7 +214,7 @@ pub fn Morning.after(self, action: Action) -> Morning {
   }
 
   match action {
-    :wait | :walk(_) => {}
+    :wait | :walk(_) | :hold_ladder => {}
     :strew(_) | :scatter => {
       next.handfuls -= 1
       next.yard.corn[next.you] = true

@@ -26,6 +26,10 @@ test "what can't be done is refused" {
   expect played([:walk(:east), :drop_ladder]) fails :ladder_already_down
   expect played([:walk(:east), :take_ladder, :take_ladder]) fails :ladder_in_hand
   expect played([:walk(:east), :raise_ladder, :raise_ladder]) fails :ladder_already_up
+  expect played([:hold_ladder]) fails :ladder_elsewhere
+  expect played([:walk(:east), :raise_ladder, :walk(:north), :hold_ladder]) fails :ladder_elsewhere
+  expect played([:walk(:east), :hold_ladder]) fails :ladder_not_up
+  expect played([:walk(:east), :take_ladder, :hold_ladder]) fails :ladder_not_up
   expect played([:persuade(8)]) fails :out_of_earshot
   expect played(List.filled(7, Action.scatter)) fails :no_corn
   expect played(List.filled(31, Action.wait)) fails :too_late

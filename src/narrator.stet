@@ -130,6 +130,7 @@ fn Scene.deed(self, farm: Farm) -> Text? {
     :take_ladder => "You pick up the ladder, at roughly the middle."
     :drop_ladder => "You lay the ladder down."
     :raise_ladder => "You put the ladder up to {farm.place(@after.you).perch.title}."
+    :hold_ladder => "You hold the ladder steady."
     :persuade(square) => {
       "You remark that {named(farm, square)} {selling_point(farm.place(square))}. "
         + "Dr Pell says he was just thinking that he ought to stand there."
@@ -210,6 +211,7 @@ fn Scene.report(self, farm: Farm, event: Event) -> Text? {
     :felled_ladder(_, at) if @after.sees(at) =>
       "Dr Pell finds a ladder in his view, apologises to it, and takes it down."
     :felled_ladder(_, _) => "From out of sight comes the sound of a ladder ceasing to be up."
+    :tried_ladder => "The goat tries the ladder, and fails. He makes a note of your face."
     :ate_chart(at) if @after.sees(at) =>
       "The goat eats one of Dr Pell's charts. Dr Pell packs up, to go back to his pacing."
     :ate_chart(_) => "Somewhere, an educated voice says, \"Give that back.\""
@@ -337,6 +339,7 @@ pub fn excuse(farm: Farm, now: Morning, refusal: Refusal) -> Text {
     :ladder_in_hand => "You have the ladder. It's why you keep hitting things."
     :ladder_already_down => "The ladder is as down as it gets."
     :ladder_already_up => "The ladder is up already. Enjoy it while it lasts."
+    :ladder_not_up => "The ladder has to be raised first. Until then, it's in no danger."
     :out_of_earshot => "Dr Pell is out of earshot. You need to be with him, or next door."
     :out_of_sight => "You can only follow someone who is here or next door."
     :time_has_passed => "That has been and gone. It is {morning.clock(now.turn)}."

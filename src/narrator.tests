@@ -118,6 +118,7 @@ test reported {
   :felled_ladder(:astronomer, 1) => "Dr Pell finds a ladder in his view, apologises to it, and takes it down."
   :felled_ladder(:goat, 0)       => "From out of sight comes the sound of a ladder ceasing to be up."
   :felled_ladder(:astronomer, 0) => "From out of sight comes the sound of a ladder ceasing to be up."
+  :tried_ladder                  => "The goat tries the ladder, and fails. He makes a note of your face."
   :ate_chart(1)                  => "The goat eats one of Dr Pell's charts. Dr Pell packs up, to go back to his pacing."
   :ate_chart(0)                  => "Somewhere, an educated voice says, \"Give that back.\""
 }
@@ -172,8 +173,12 @@ test "the opening gives this farm's ruler and ladder, and the numbers that the r
 test "the words for an event name no place but the one where it happened" {
   at: Square = each(0..grid.square_count)
   meals = Creature.all.filter(who => who != :astronomer).map(who => Event.ate(who, at))
-  for event in meals
-      + [:felled_ladder(:goat, at), :felled_ladder(:astronomer, at), :ate_chart(at)] {
+  for event in meals + [
+    :felled_ladder(:goat, at),
+    :felled_ladder(:astronomer, at),
+    :tried_ladder,
+    :ate_chart(at),
+  ] {
     expect Place.all
       .filter(place => reported(event).contains(place.title))
       .all(place => place == sample_farm().place(at))

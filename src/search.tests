@@ -21,7 +21,14 @@ fn merit_of(farm: Farm, start: Morning, way: [Action]) -> Merit? {
 // A plain model, which plays every action by the real rules, and remembers nothing.
 fn best_merit(farm: Farm, now: Morning) -> Merit? {
   if now.is_over() { return merit_of(farm, now, []) }
-  var actions: List<Action> = [:wait, :scatter, :take_ladder, :drop_ladder, :raise_ladder]
+  var actions: List<Action> = [
+    :wait,
+    :scatter,
+    :take_ladder,
+    :drop_ladder,
+    :raise_ladder,
+    :hold_ladder,
+  ]
   for way in Direction.all { actions.append([:walk(way), :strew(way)]) }
   for square in 0..9 { actions.push(:persuade(square)) }
 

@@ -84,7 +84,7 @@ pub inline fn Sketch.then(self, rounds: Rounds, action: Action) -> Sketch? {
   claim if result is some(next) { next.turn == @turn + 1 }
 
   if @is_over() { return none }
-  (try @after(action)).tick(rounds)
+  (try @after(action)).tick(rounds, is_ladder_held: action == :hold_ladder)
 }
 
 // The player's half of a turn.
@@ -104,6 +104,7 @@ inline fn Sketch.after(self, action: Action) -> Sketch? {
       (next.ladder, next.is_ladder_up) = (@you, false)
     :raise_ladder if is_carried or (is_here and not @is_ladder_up) =>
       (next.ladder, next.is_ladder_up) = (@you, true)
+    :hold_ladder if is_here and @is_ladder_up => {}
     :persuade(square) if distances[@you][@spot(:astronomer)] <= 1 => next.post = Spot(square)
     else => return none
   }
@@ -112,7 +113,7 @@ inline fn Sketch.after(self, action: Action) -> Sketch? {
 }
 
 // The creatures' half of a turn.
-inline fn Sketch.tick(self, rounds: Rounds) -> Sketch {
+inline fn Sketch.tick(self, rounds: Rounds, is_ladder_held: Bool) -> Sketch {
   var next = self
   for who in Creature.all {
     due = rounds.due[Int(who)][@stop[Int(who)]]
@@ -124,7 +125,7 @@ inline fn Sketch.tick(self, rounds: Rounds) -> Sketch {
 
   goat = next.spot(:goat)
   astronomer = next.spot(:astronomer)
-  if @ladder == goat or @ladder == astronomer { next.is_ladder_up = false }
+  if (@ladder == goat and not is_ladder_held) or @ladder == astronomer { next.is_ladder_up = false }
   if @post == astronomer and goat == astronomer { next.post = none }
   next.turn += 1
   next

@@ -24,3 +24,19 @@ test "a sketch plays a whole morning as the real rules do, whatever is tried" (s
 
   expect now.is_over()
 }
+
+// A random morning seldom has the ladder up for long.
+test "a sketch holds the ladder as the real rules do, whoever comes to it" (seed: Int) {
+  farm = drawn(seed)
+  rounds = Rounds.of(farm)
+  var now = Morning.new(farm)
+  for way in grid.route(now.you, farm.ladder) { _ = now.act(farm, :walk(way)) }
+  _ = now.act(farm, :take_ladder)
+  for way in grid.route(now.you, each(0..grid.square_count)) { _ = now.act(farm, :walk(way)) }
+  while not now.is_over() {
+    action: Action = if now.yard.ladder is :standing(_) { :hold_ladder } else { :raise_ladder }
+    sketched = Sketch.of(farm, now).then(rounds, action)
+    _ = now.act(farm, action)
+    expect sketched == Sketch.of(farm, now)
+  }
+}

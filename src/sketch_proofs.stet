@@ -11,7 +11,7 @@ pub proof fn plays_alike(farm: Farm, rounds: Rounds, sketch: Sketch, now: Mornin
   if now.then(farm, action) is some(later) {
     acts_alike(farm, sketch, now, action)
     if sketch.after(action) is some(half) {
-      ticks_alike(farm, rounds, half, now.after(action).yard, later.yard)
+      ticks_alike(farm, rounds, half, now.after(action).yard, later.yard, action == :hold_ladder)
     }
   }
 }
@@ -23,7 +23,14 @@ proof fn acts_alike(farm: Farm, sketch: Sketch, now: Morning, action: Action) {
   tables_are_right(now.you, now.yard.at(:astronomer))
 }
 
-proof fn ticks_alike(farm: Farm, rounds: Rounds, sketch: Sketch, before: Yard, after: Yard) {
+proof fn ticks_alike(
+  farm: Farm,
+  rounds: Rounds,
+  sketch: Sketch,
+  before: Yard,
+  after: Yard,
+  is_ladder_held: Bool,
+) {
   require rounds.are_those_of(farm) and sketch.shows(farm, before) and sketch.turn < 30
   require every who: Creature { sketch.stop[Int(who)] < 30 }
   require every who: Creature { after.at(who) == before.next_square(farm, who) }
@@ -33,8 +40,8 @@ proof fn ticks_alike(farm: Farm, rounds: Rounds, sketch: Sketch, before: Yard, a
         + if after.at(who) == habits.due_at(farm, before, who) { 1 } else { 0 }
   }
 
-  require habits.is_undone(farm, before, after)
-  claim sketch.tick(rounds).shows(farm, after)
+  require habits.is_undone(farm, before, after, is_ladder_held)
+  claim sketch.tick(rounds, is_ladder_held).shows(farm, after)
 
   prove every who: Creature {
     due = rounds.due[Int(who)][sketch.stop[Int(who)]]

@@ -20,6 +20,7 @@ pub data Yard {
 pub type Event =
   | ate(who: Creature, at: Square)
   | felled_ladder(who: Creature, at: Square)
+  | tried_ladder  // the goat, in vain, where the player is holding it
   | ate_chart(at: Square)
 
 pub fn Yard.new(farm: Farm) -> Yard {
@@ -97,7 +98,7 @@ pub fn Yard.next_square(self, farm: Farm, who: Creature) -> Square {
 }
 
 // One turn. Everyone decides from how things stood before it, so the order doesn't matter.
-pub fn Yard.tick(edit self, farm: Farm) -> List<Event> {
+pub fn Yard.tick(edit self, farm: Farm, is_ladder_held: Bool = false) -> List<Event> {
   // Every creature goes where its habits say.
   claim every who: Creature { @at(who) == (old self).next_square(farm, who) }
 
@@ -112,8 +113,10 @@ pub fn Yard.tick(edit self, farm: Farm) -> List<Event> {
   claim every who: Creature { @at(who) != habits.due_at(farm, self, who) }
 
   // Then they deal with what they've come to, and each event names whoever did it.
-  claim habits.is_undone(farm, old self, self)
-  claim every event in result { habits.has_happened(farm, old self, self, event) }
+  claim habits.is_undone(farm, old self, self, is_ladder_held)
+  claim every event in result {
+    habits.has_happened(farm, old self, self, is_ladder_held, event)
+  }
 
   var walkers = @walkers
   for who in Creature.all {
@@ -123,14 +126,16 @@ pub fn Yard.tick(edit self, farm: Farm) -> List<Event> {
   }
 
   @walkers = walkers
-  @interfere(farm)
+  @interfere(farm, is_ladder_held)
 }
 
 // Whoever has arrived at the player's work undoes it.
-fn Yard.interfere(edit self, farm: Farm) -> List<Event> {
+fn Yard.interfere(edit self, farm: Farm, is_ladder_held: Bool = false) -> List<Event> {
   claim @walkers == old @walkers
-  claim habits.is_undone(farm, old self, self)
-  claim every event in result { habits.has_happened(farm, old self, self, event) }
+  claim habits.is_undone(farm, old self, self, is_ladder_held)
+  claim every event in result {
+    habits.has_happened(farm, old self, self, is_ladder_held, event)
+  }
 
   var events = List<Event>()
   for square in 0..grid.square_count {
@@ -141,7 +146,10 @@ fn Yard.interfere(edit self, farm: Farm) -> List<Event> {
   }
 
   for who in [Creature.goat, :astronomer] {
-    if @ladder == :standing(@at(who)) {
+    if @ladder != :standing(@at(who)) { continue }
+    if who == :goat and is_ladder_held {
+      events.push(:tried_ladder)
+    } else {
       @ladder = :lying(@at(who))
       events.push(:felled_ladder(who, @at(who)))
     }

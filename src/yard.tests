@@ -174,9 +174,9 @@ test "a heap goes to the goat, or else the senior hen, or else the rooster" {
   expect yard.interfere(farm).is_empty() and yard.corn[4]
 }
 
-test "whatever is undone in a turn has one event" (seed: Int, before: Yard) {
+test "whatever is undone in a turn has one event" (seed: Int, before: Yard, is_ladder_held: Bool) {
   var yard = before
-  events = yard.interfere(drawn(seed))
+  events = yard.interfere(drawn(seed), is_ladder_held)
   expect events.filter_map(event => if event is :ate(_, at) { at } else { none })
     == List.filled_by(grid.square_count, at => at).filter(at => before.corn[at] != yard.corn[at])
   expect events.count(event => event is :felled_ladder(_, _))
@@ -193,4 +193,39 @@ test "a ladder that the goat and Dr Pell come to together is the goat's doing" {
   }
 
   expect yard.interfere(sample_farm()) == [:felled_ladder(:goat, 4), :ate_chart(4)]
+}
+
+test "the goat stays by a held ladder and tries it each turn, and fells it once it's let go" {
+  var yard = Yard.new(sample_farm())
+  yard.ladder = :standing(4)
+  for _ in 0..3 {
+    expect yard.tick(sample_farm(), is_ladder_held: true) == [:tried_ladder]
+    expect yard.ladder == :standing(4) and yard.at(:goat) == 4
+  }
+
+  expect yard.tick(sample_farm()) == [:felled_ladder(:goat, 4)]
+}
+
+test "a held ladder is Dr Pell's doing, and the goat still has the corn and the chart" {
+  var yard = Yard {
+    walkers: [Walker { at: 4 }; cast.creature_count],
+    ladder: :standing(4),
+    post: 4,
+  }
+
+  yard.corn[4] = true
+  expect yard.interfere(sample_farm(), is_ladder_held: true)
+    == [:ate(:goat, 4), :tried_ladder, :felled_ladder(:astronomer, 4), :ate_chart(4)]
+  expect yard.ladder == :lying(4)
+}
+
+test "the goat tries the ladder exactly when it's held and he's there" (
+  before: Yard,
+  is_ladder_held: Bool,
+) {
+  var yard = before
+  yard.ladder = each(before.ladder, :standing(before.at(:goat)))
+  is_tried = is_ladder_held and yard.ladder == :standing(yard.at(:goat))
+  expect yard.interfere(sample_farm(), is_ladder_held).count(event => event == :tried_ladder)
+    == if is_tried { 1 } else { 0 }
 }
