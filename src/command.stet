@@ -12,6 +12,7 @@ pub type Order =
   | take_ladder
   | drop_ladder
   | raise_ladder
+  | hold_ladder
   | move_ladder(Target)
   | scatter
   | scatter_at(Target)
@@ -104,6 +105,7 @@ fn parse_order(said: [Str], link: Link) -> Order? {
       :drop_ladder
     ["raise" | "stand", "ladder"] | ["put" | "stand", "up", "ladder"] => :raise_ladder
     ["put" | "stand", "ladder", "up"] => :raise_ladder
+    ["hold" | "steady", "ladder"] => :hold_ladder
     ["take", "ladder", to] if link != :at => :move_ladder(try target(to))
     ["move" | "put" | "raise" | "stand", "ladder", to] => :move_ladder(try target(to))
     ["put", "up", "ladder", to] | ["put", "ladder", "up", to] => :move_ladder(try target(to))

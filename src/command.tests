@@ -10,6 +10,9 @@ test order {
   "put the ladder down"                   => :drop_ladder
   "lower ladder"                          => :drop_ladder
   "put up ladder"                         => :raise_ladder
+  "hold ladder"                           => :hold_ladder
+  "Steady the ladder!"                    => :hold_ladder
+  "hold on to the ladder"                 => :hold_ladder
   "move the ladder to the barn"           => :move_ladder(:place(:barn))
   "lean the ladder against the pear tree" => :move_ladder(:place(:orchard))
   "drop a handful of corn"                => :scatter
@@ -94,6 +97,9 @@ test "a line about something else isn't taken for an order" {
     "talk to Dr Pell in the yard",
     "wait in the sun",
     "wait to 11",
+    "hold the goat",
+    "hold the ladder in the barn",
+    "hold",
     "wait until 11:3",
     "follow",
     "lay",

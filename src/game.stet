@@ -375,6 +375,7 @@ fn errand_for(farm: Farm, now: Morning, order: Order) -> Errand {
     :take_ladder => :once(:take_ladder)
     :drop_ladder => :once(:drop_ladder)
     :raise_ladder => :once(:raise_ladder)
+    :hold_ladder => :once(:hold_ladder)
     :move_ladder(target) => :move_ladder(square_of(farm, now, target, from: now.you))
     :scatter => :once(:scatter)
     :scatter_at(target) => :scatter_at(square_of(farm, now, target, from: now.you))

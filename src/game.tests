@@ -311,6 +311,7 @@ table Line | text: Str {
   west     | "w"
   fetch    | "take ladder"
   raise    | "raise ladder"
+  hold     | "hold ladder"
   move     | "move ladder to barn"
   scatter  | "scatter corn"
   trail    | "lay trail to barn"
@@ -468,6 +469,7 @@ test is_outrage {
   :ate(:goat, 0)                 => true
   :felled_ladder(:goat, 0)       => true
   :ate_chart(0)                  => true
+  :tried_ladder                  => false
   :ate(:denise, 0)               => false
   :ate(:rooster, 0)              => false
   :felled_ladder(:astronomer, 0) => false
@@ -661,4 +663,113 @@ test "EXAMINE owns up that Prudence forgets the telescope at bedtime" {
     .contains("feels vindicated, runs to the Paddock and walks up Dr Pell to his hat.")
   expect game.now().yard.has_telescope_at(game.puzzle.farm.square(:paddock))
   expect game.reply_to("examine prudence").contains("bedtime")
+}
+
+const goat_fails = "The goat tries the ladder, and fails."
+const goat_fells = "The goat leans on the ladder until it is lying down."
+const pell_fells = "Dr Pell finds a ladder in his view, apologises to it, and takes it down."
+
+fn Game.is_ladder_up_here(self) -> Bool { @now().yard.ladder == :standing(@now().you) }
+
+test "only a ladder that's up here can be held, and a refusal takes no time" {
+  set_time_limit(120s)
+  var game = new_game(1)
+  expect game.reply_to("hold ladder") == "The ladder is in the Dairy, and you aren't."
+  expect game == new_game(1)
+  for (line, hold, time) in [
+    ("go to dairy", "hold ladder", "9:05"),
+    ("take ladder", "steady the ladder", "9:10"),
+  ] {
+    _ = game.reply_to(line)
+    before = game
+    expect game.reply_to(hold).starts_with("The ladder has to be raised first.")
+    expect game == before and morning.clock(game.now().turn) == time
+  }
+}
+
+test "the goat tries a held ladder and fails, and fells one that has only been raised" {
+  set_time_limit(120s)
+  var game = new_game(1)
+  _ = game.replies_to(["go to dairy", "raise ladder"])
+  var idle = copy game
+  reply = game.reply_to("hold ladder")
+  expect reply.starts_with("9:15. You hold the ladder steady.")
+  expect reply.contains("The goat ambles in from") and reply.contains(goat_fails)
+  expect not reply.contains(goat_fells) and game.is_ladder_up_here()
+
+  expect idle.reply_to("wait").contains(goat_fells) and not idle.is_ladder_up_here()
+}
+
+test "each turn needs its own hold, and undo brings the ladder back up" {
+  set_time_limit(120s)
+  var game = new_game(1)
+  _ = game.replies_to(["go to dairy", "raise ladder"])
+  for _ in 0..3 { expect game.reply_to("hold ladder").contains(goat_fails) }
+  look = game.reply_to("look")
+  expect look.starts_with("9:25. The Dairy.") and game.is_ladder_up_here()
+  expect game.now().yard.at(:goat) == game.now().you
+  reply = game.reply_to("wait")
+  expect reply.starts_with("9:30. ") and reply.contains(goat_fells)
+  expect game.reply_to("undo") == "The narrator takes that back. {look}"
+  expect game.is_ladder_up_here() and game.reply_to("wait") == reply
+}
+
+test "Dr Pell takes down a held ladder" {
+  set_time_limit(120s)
+  var game = new_game(1)
+  reply = game.replies_to(["go to dairy", "move ladder to barn", "hold ladder"])[2]
+  expect reply.starts_with("9:30. ") and reply.contains("Dr Pell wanders in from")
+  expect reply.contains(pell_fells) and not game.is_ladder_up_here()
+}
+
+test "if the goat and Dr Pell come to a held ladder together, it's Dr Pell who did it" {
+  set_time_limit(120s)
+  var game = new_game(1)
+  _ = game.replies_to(["go to dairy", "ask pell to stand in dairy", "move ladder to yard"])
+  var idle = copy game
+  reply = game.reply_to("hold ladder")
+  expect reply.starts_with("9:30. ") and not game.is_ladder_up_here()
+  expect [Creature.goat, :astronomer].all(who => game.now().yard.at(who) == game.now().you)
+  expect reply.contains(goat_fails) and reply.contains(pell_fells)
+  expect not reply.contains(goat_fells)
+
+  expect idle.reply_to("wait").contains(goat_fells)
+}
+
+test "the goat still eats the corn under a held ladder" {
+  set_time_limit(120s)
+  var game = new_game(7)
+  _ = game.replies_to(["go to orchard", "wait", "raise ladder", "scatter corn"])
+  reply = game.reply_to("hold ladder")
+  expect reply.starts_with("9:30. ") and reply.contains("eats the corn")
+  expect game.eaters().last() == :goat and game.is_ladder_up_here()
+}
+
+test "a ladder that's held on the last turn is up at bedtime, and trying it isn't a count" {
+  set_time_limit(120s)
+  var game = new_game(28)
+  _ = game.replies_to([
+    "go to pond",
+    "take ladder",
+    "go to barn",
+    "ask pell to stand in orchard",
+    "wait until 11:15",
+    "raise ladder",
+    "scatter corn",
+  ])
+  var idle = copy game
+  won = game.reply_to("hold ladder")
+  expect won.contains(goat_fails) and won.contains("1. Maureen the weathervane")
+  expect won.contains("The goat, convicted on 1 count,") and game.eaters().has(:goat)
+  expect game.reply_to("hold ladder").starts_with("It is Wednesday")
+
+  lost = idle.reply_to("wait")
+  expect lost.contains(goat_fells) and lost.contains("1. Philippa the pear tree")
+}
+
+test "HELP lists HOLD LADDER among the commands that take time" {
+  var game = new_game()
+  expect game.reply_to("help")
+    .cut_text("These take no time").0
+    .contains("hold ladder keep the goat from felling it this turn, also STEADY LADDER")
 }

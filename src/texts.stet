@@ -8,6 +8,7 @@ pub fn help(edit page: Page) {
     ("north, n, go to barn", "walk about"),
     ("take ladder", "also DROP LADDER, and RAISE LADDER to the perch here"),
     ("move ladder to barn", "take it, carry it there and raise it"),
+    ("hold ladder", "keep the goat from felling it this turn, also STEADY LADDER"),
     ("scatter corn", "drop a handful here"),
     ("scatter corn in pond", "walk there, dropping one handful as you arrive"),
     ("lay trail to barn", "walk there, dropping a handful in each place you enter"),
@@ -55,7 +56,8 @@ pub fn rules(edit page: Page) {
       "The goat",
       """
         He goes next door for corn or a raised ladder. He eats the one and fells the other. If he
-        comes across Dr Pell standing where you asked, he puts a stop to that too.
+        comes across Dr Pell standing where you asked, he puts a stop to that too. He can't fell the
+        ladder in a turn when you HOLD LADDER, but he stays by it. Dr Pell still takes it down.
         """,
     ),
     (

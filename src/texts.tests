@@ -18,6 +18,8 @@ test "RULES gives the rules that are played" {
       "goes east or west before north or south",
       "Most hens will go next door for it",
       "He goes next door for corn or a raised ladder.",
+      "He can't fell the ladder in a turn when you HOLD LADDER, but he stays by it.",
+      "Dr Pell still takes it down.",
       "He takes down any ladder that he comes to. Any hen can walk up him to his hat.",
       "the nearest free perch that she can get onto, or the highest if several are as near",
       "The nearer hen gets there first, and a dead heat goes to the senior.",
