@@ -192,12 +192,54 @@ test "only this morning's UNDOs are counted, whatever was dropped or brought bac
   expect reply(edit game, "chances") == expected
 }
 
+// In farmyard 360, nothing wins from here without holding the ladder.
+const goat_is_coming: List<Str> = [
+  "go to shed",
+  "take ladder",
+  "go to barn",
+  "ask pell to stand in dairy",
+  "wait until 11:15",
+]
+
+test "a morning that only holding the ladder can win isn't called lost" {
+  set_time_limit(120s)
+  var game = game_after(goat_is_coming, 360)
+  expect reply(edit game, "chances").starts_with("This morning can still be won.")
+  plan = commands(edit game, "plan")
+  expect plan.last() == ("11:25", "hold ladder")
+  var advised = copy game
+  expect is_won_on("the weathervane", type_in(edit game, plan))
+  expect is_won_on("the weathervane", follow_advice(edit advised))
+
+  _ = reply(edit game, "undo")
+  expect reply(edit game, "wait").contains("You have lost.")
+  expect reply(edit game, "chances") == lost_until("1 UNDO will take you back to 11:25")
+}
+
+test "PLAN holds the ladder if that's the least work, with a command for each turn" {
+  set_time_limit(120s)
+  var game = game_after(
+    [
+      "go to henhouse",
+      "take ladder",
+      "go to barn",
+      "ask pell to stand in dairy",
+      "wait until 11:05",
+    ],
+    23,
+  )
+  expect reply(edit game, "plan")
+    .ends_with("11:05 wait until 11:15 11:15 raise ladder 11:20 hold ladder 11:25 hold ladder")
+  expect is_won_on("the weathervane", type_in(edit game, commands(edit game, "plan")))
+}
+
 table Move | text: Str {
   north    | "n"
   west     | "w"
   yard     | "go to yard"
   fetch    | "take ladder"
   move     | "move ladder to barn"
+  hold     | "hold ladder"
   scatter  | "scatter corn"
   trail    | "lay trail to barn"
   call     | "pell, come here"
