@@ -154,6 +154,20 @@ pub fn Morning.act(edit self, farm: Farm, action: Action) -> List<Event> {
       }
   }
 
+  // The goat never fells a ladder that's being held. It's still up unless Dr Pell has come.
+  claim if succeeds and action == :hold_ladder {
+    (every event in result { event is not :felled_ladder(:goat, _) })
+      and (@yard.ladder == :standing(@you)) == (@yard.at(:astronomer) != @you)
+  }
+
+  // In any other turn, even straight after a hold, no ladder is left up where the goat is.
+  claim if succeeds and action != :hold_ladder {
+    @yard.ladder != :standing(@yard.at(:goat)) and not result.has(:tried_ladder)
+  }
+
+  // He's only said to try it where the player can see him.
+  claim if succeeds and result.has(:tried_ladder) { @yard.at(:goat) == @you }
+
   if @refusal(action) is some(reason) { fail reason }
   self = @after(action)
   @turn += 1
