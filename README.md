@@ -28,6 +28,9 @@ farmyard 1:
     lay a trail of corn to the barn
     END
 
+If the goat is coming for a ladder that's up where you are, `hold ladder` keeps him from felling it
+for one turn, even the last. It doesn't stop Dr Pell.
+
 If you're stuck partway through a morning, `chances` says whether it can still be won, `advice`
 gives the next command, and `plan` gives them all. When there's no way to give, they say how many
 `undo`s will reach one. They take no time.
@@ -64,6 +67,10 @@ crashes is only tested.
 - **The interference.** Corn goes, the ladder falls and Dr Pell leaves his post exactly when the
   right creature comes to them, and each event names the one who did it. That no event is left out
   is only tested.
+- **Holding the ladder.** The goat never fells a ladder in a turn when you hold it, and it's still
+  up afterwards unless Dr Pell is there. In any other turn, no ladder is left up where the goat is.
+  He only tries it and fails when he's with you and you're holding it. That the narrator then says
+  so, and that it isn't a count against him, are only tested.
 - **Bedtime.** No two hens share a perch, and none gets onto one that she can't reach. A hen only
   passes over a nearer perch that she can reach, or a higher one that's as near, if its occupant was
   closer to it, or as close and senior. Who can fly to what is written out in src/bedtime.stet. The
@@ -113,7 +120,8 @@ Besides what's named above: that typing in the printed solution wins, and that t
 it. That a command of several turns is done or refused whole, and wastes none of them. The rest of
 the narration, including the thinning light, the heavens' one sentence, the goat's convictions and
 the decrees. The table of sightings, the map and EXAMINE. What UNDO, AGAIN and NEW say, and that
-NEW deals the same farmyard as starting with that seed would.
+NEW deals the same farmyard as starting with that seed would. That 200 recorded mornings, in which
+the ladder is never held, go just as they did before there was a HOLD LADDER.
 
 For CHANCES, ADVICE and PLAN: that the search's actions are written as commands for just those
 turns, and that typing them in wins, as does asking for ADVICE before each move. That the ways
