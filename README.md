@@ -45,59 +45,55 @@ seconds and 26 MB, on one core of a Xeon server. It came after a morning that wa
 in which all thirty commands had to be searched from. That morning is in test/advice.sh.
 
 ## What's proved
-These hold for every farmyard and every state of play, in any call that returns. That the game never
-crashes is only tested.
+These hold in every farmyard, at every point in the morning. They share one gap: **how your line is
+read, which turns it becomes, and whether the printed words say what happened are only tested.** So
+is that the game never crashes.
 
-- **The clock.** Each action moves it on by exactly one turn, a refused one changes nothing, and
-  none is accepted after the thirtieth. A line that's read as a look, a question or a hint, or isn't
-  understood, takes no time. A wait is set to end on the first turn that's late enough, or at the
-  eclipse, and one for a time that has passed is refused. The order that brings the clock to the
-  thirtieth turn tells the ending once, and no other order does. How a line is read, and how an
-  order becomes actions, are only tested.
-- **The player.** An action is accepted exactly when there's time and what it needs is at hand, and
-  it does its own job and nothing else. A direction for Dr Pell is taken from where he is. Anyone
-  in sight can be followed, and the step that's chosen keeps them in sight.
+- **The clock.** Each thing that you do takes exactly one turn, a refusal changes nothing, and
+  nothing can be done after the thirtieth turn. Looks, questions, hints and lines that aren't
+  understood take no time. A wait is set to end on the first turn that's late enough, or at the
+  eclipse, and you can't wait for a time that has passed. The ending is told once, by the command
+  that brings the clock to 11:30.
+- **Your moves.** You can do a thing exactly when there's time and what it needs is at hand, and it
+  does its own job and nothing else. A direction for Dr Pell is taken from where he is. You can
+  follow anyone in sight, and that keeps them in sight.
 - **The habits.** In each turn, every creature goes where its habits say, one place at most,
-  wherever the player is. That covers how far each goes for corn, which temptation it picks,
-  Maureen's shyness, Prudence's fright and Philippa's pursuit. No stop on a round counts until it's
-  reached. If the player has left nothing about, only Philippa can stay put, and only when she's
-  with the rooster. The habits are written out for the proof in src/habits.stet. Whether that file
-  says what RULES and EXAMINE say is for a reader to judge. Tests hold their wording still, and try
-  what RULES says about being late.
-- **The interference.** Corn goes, the ladder falls and Dr Pell leaves his post exactly when the
-  right creature comes to them, and each event names the one who did it. That no event is left out
-  is only tested.
+  wherever you are. That covers how far each goes for corn, which temptation it picks, Maureen's
+  shyness, Prudence's fright and Philippa's pursuit. If you've left nothing about, everyone moves,
+  except Philippa when she's with the rooster. The proof takes the habits from src/habits.stet. It
+  isn't proved that RULES and EXAMINE describe the same ones.
+- **The interference.** Corn is eaten, the ladder falls and Dr Pell leaves his post exactly when the
+  right creature comes to them. Nobody is blamed for another's deed. That no deed goes unrecorded is
+  only tested.
 - **Holding the ladder.** The goat never fells a ladder in a turn when you hold it, and it's still
   up afterwards unless Dr Pell is there. In any other turn, no ladder is left up where the goat is.
-  He only tries it and fails when he's with you and you're holding it. That the narrator then says
-  so, and that it isn't a count against him, are only tested.
-- **Bedtime.** No two hens share a perch, and none gets onto one that she can't reach. A hen only
-  passes over a nearer perch that she can reach, or a higher one that's as near, if its occupant was
-  closer to it, or as close and senior. Who can fly to what is written out in src/bedtime.stet. The
-  heights in feet are only tested.
+  He only tries it and fails when he's with you and you're holding it. That trying isn't a count
+  against him is only tested.
+- **Bedtime.** No two hens share a perch, and none gets onto one that she can't reach. Each takes
+  the nearest that she can reach, or the highest of several as near. She only misses it if it went
+  to a hen who was closer, or as close and senior. The proof takes who can fly to what from
+  src/bedtime.stet. The heights in feet are only tested.
 - **The new order** has the same hens, sorted by how high they slept. The one in charge slept higher
-  than every other, and is only on the weathervane if the ladder is up at the Barn. That the printed
-  list and verdict say so is only tested.
-- **Sight** reaches this place and those next door. A place's contents are only listed, and a meal
-  is only put into words, if it's in sight. The words for interference that's only heard don't
-  depend on who or where. The proofs stop at those pieces. That the telling of a turn, a look around
-  and EXAMINE give away nobody who's out of sight is only tested.
-- **The notes** learn every stop that you see a creature make, at nine and in each turn, however
-  briefly it's told. They never learn one without your seeing the creature there, and forget nothing
-  while you stay in the farmyard. A new farmyard's notes hold only what can be seen there at nine.
-  How they're printed is only tested.
-- **UNDO.** A command that takes time is one step, and so is NEW, and AGAIN unless it's 9:00. UNDO
-  restores the farmyard and every turn of the morning as they were before the latest step, with the
-  earlier steps still there to take back. It never tells the ending. Taking back NEW restores the
-  notes and the place in the hints, and any other UNDO leaves them alone. That the replies from then
-  on are word for word what they would have been is only tested.
-- **CHANCES, ADVICE and PLAN.** A morning is only found to be lost from 11:00 on, and only if no
-  series of actions at all would win it. From 11:00 on, the answer is never "can't see a way", and
-  the actions that the search finds are the best: no win beats them for the weathervane, or matches
-  them for that with fewer turns that aren't waits. The point to go back to has a way to win, and
-  none that's passed over from 11:00 on does. Asking changes nothing: not the morning, the notes,
-  the hints or UNDO. The search plays a quicker copy of the rules, which is proved to agree with the
-  real ones on every action that they accept. The rest is checked or tested, as below.
+  than every other, and is only on the weathervane if the ladder is up at the Barn.
+- **Sight** reaches your place and those next door. A place's contents are only listed, and a meal
+  is only told, if it's in sight. A sound from out of sight is told the same way whoever made it,
+  and wherever. That the rest of a turn's telling, a look around and EXAMINE give away nobody who's
+  out of sight is only tested.
+- **The notes** learn a stop on a creature's round whenever you see it reach the one that it's due
+  at next, even during a long wait. That isn't every stop that you see: if Philippa cuts a corner,
+  they miss hers until she comes round to the one that she skipped (see REVIEWS.md). They never
+  learn a stop without your seeing the creature there, and forget nothing while you stay in the
+  farmyard. A new farmyard's notes hold only what can be seen there at nine.
+- **UNDO** takes back one step: a command that took time, a NEW, or an AGAIN after 9:00. It restores
+  the farmyard and the whole morning as they were, and the earlier steps can still be taken back. It
+  never tells the ending again. Taking back NEW restores the notes and your place in the hints, and
+  any other UNDO leaves them alone.
+- **CHANCES, ADVICE and PLAN.** Asking changes nothing: not the morning, the notes, the hints or
+  UNDO. A morning is only called lost from 11:00 on, and only if nothing at all could win it. From
+  11:00 on, the answer is never "can't see a way", and the way that the search finds is the best: on
+  the weathervane if possible, and then with the fewest turns that aren't waits. If you're sent
+  back, it's to a point that can be won, and past none from 11:00 on that could be. The rest is
+  checked or tested, as below.
 
 The compiler also checks that a game uses no clock, random number or anything else from outside,
 once it has its seed. So the same seed and the same lines give the same morning.
@@ -120,8 +116,9 @@ Besides what's named above: that typing in the printed solution wins, and that t
 it. That a command of several turns is done or refused whole, and wastes none of them. The rest of
 the narration, including the thinning light, the heavens' one sentence, the goat's convictions and
 the decrees. The table of sightings, the map and EXAMINE. What UNDO, AGAIN and NEW say, and that
-NEW deals the same farmyard as starting with that seed would. That 200 recorded mornings, in which
-the ladder is never held, go just as they did before there was a HOLD LADDER.
+the replies after an UNDO are word for word what they would have been. That NEW deals the same
+farmyard as starting with that seed would. That 200 recorded mornings, in which the ladder is never
+held, go just as they did before there was a HOLD LADDER.
 
 For CHANCES, ADVICE and PLAN: that the search's actions are written as commands for just those
 turns, and that typing them in wins, as does asking for ADVICE before each move. That the ways
