@@ -52,3 +52,53 @@ NOTES.md says that PLAN gives the rest of SOLUTION if everything stands as it do
 give another plan if Dr Pell was asked at a different time, though he has since reached his post. In
 farmyard 1: GO TO DAIRY, TAKE LADDER, GO TO BARN, WAIT 10, ASK PELL TO STAND IN ORCHARD, WAIT UNTIL
 9:50, PLAN. That plan wins too, and in 1,387 such positions it never failed to offer one.
+
+## 2027-01-06, second review, at 834f3ba
+
+Two more small bugs, both in how a line is read. UNDO takes either back. The code hasn't changed
+since the review above, so its three bugs are still open.
+
+### What was tried
+- The printed words, against a model of the rules in Python: 1,200 random mornings in 300 farmyards,
+  97 of them with seeds from the whole 64-bit range. In every turn it checked who is said to come
+  and go, which meals and deeds are told, FOLLOW, EXAMINE on each creature, the table of sightings
+  and the perches that the hens eye, and then how each hen gets to bed. All agreed.
+- In each of those farmyards, SOLUTION won, the hints agreed with it, and none of the last-turn
+  tricks in NOTES.md won in the model. No two farmyards were the same.
+- ADVICE before each move, from a random point in 300 of those mornings. Each won, 31 of them after
+  the UNDOs that it asked for.
+- About 100 more wordings. A terminal, a pipe fed a line at a time, Ctrl-D, Ctrl-C, closed input, a
+  full disk, NUL, bad UTF-8, no last newline and a 200 MB line.
+- 20,000 whole mornings in one sitting (1.6 s, 336 MB), and 1,000 NEWs (81 s), each undone to the
+  start.
+
+### Bugs, worst first
+Both are in farmyard 1.
+
+1. **Two commands on one line are taken for a third, if the second is a direction.**
+   - Input: follow SOLUTION to 11:15 (GO TO DAIRY, TAKE LADDER, GO TO BARN, ASK PELL TO STAND IN
+     ORCHARD, WAIT UNTIL 11:15). Type `raise ladder. s` as one line, and then LAY TRAIL TO BARN.
+   - Right: the line isn't understood and takes no time, as with `n. e` and `take ladder. go east`.
+     NOTES.md says that a line that's only partly understood does nothing. Or else both are done, as
+     is usual in text adventures. On two lines they lead to a win.
+   - Seen: "11:20. You carry the ladder south to the Yard", and "11:25. You put the ladder up to the
+     upturned bucket." It's never up at the Barn, and Philippa wins.
+   - Likewise, in the Dairy, `take ladder. e` and `take ladder, n` take three turns and raise the
+     ladder next door, where the goat fells it. At 9:00, `scatter corn. n` drops the corn in the
+     Barn, and none in the Yard.
+2. **"Somewhere else" and "elsewhere" do the thing here.**
+   - Input: SCATTER CORN SOMEWHERE ELSE, at 9:00. Or WEST, RAISE THE LADDER SOMEWHERE ELSE.
+   - Right: it asks where, or isn't understood, and takes no time. The player has ruled this place
+     out. MOVE THE LADDER SOMEWHERE ELSE does ask "Where to?"
+   - Seen: "9:05. You scatter a handful of corn (5 left)", in the Yard, and "9:10. You put the
+     ladder up to the milk churn." DROP LADDER ELSEWHERE and WAIT ELSEWHERE act on the spot too.
+     SEND PELL IN THE BARN SOMEWHERE ELSE persuades him to stay in the Barn.
+
+### For the owner to decide
+- **Some of the game's own words aren't understood.** A hint ends "(HINT again for more.)", but HINT
+  AGAIN gets "The narrator doesn't follow". So do LAY THE LADDER DOWN and HOLD THE LADDER STEADY,
+  which is how the narrator tells those moves. None costs any time. Should they work?
+- **EXAMINE can give a clue to where Dr Pell is, when he's out of sight.** In farmyard 1613, WAIT,
+  EXAMINE AUGUSTA says that "she'd sleep on Dr Pell's hat". README.md says that EXAMINE gives away
+  nobody who's out of sight. But it doesn't name his place, and NOTES.md wants such a forecast to be
+  true even if its reason is out of sight, so this isn't counted as a bug.
