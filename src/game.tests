@@ -773,3 +773,39 @@ test "HELP lists HOLD LADDER among the commands that take time" {
     .cut_text("These take no time").0
     .contains("hold ladder keep the goat from felling it this turn, also STEADY LADDER")
 }
+
+// The corn brings Philippa into the Yard, from where she cuts a corner to get back to the rooster.
+fn after_following_philippa(seed: Int) -> Game {
+  var game = new_game(seed)
+  _ = game.reply_to("scatter corn")
+  for _ in 0..7 { _ = game.reply_to("follow philippa") }
+  game
+}
+
+test "the notes learn Philippa's stops after she cuts a corner, but not the corner" {
+  set_time_limit(120s)
+  (seed, round) = each(
+    (1, "Dairy, ?, Barn, Paddock, Henhouse, Garden, Shed, Pond"),
+    (3, "Shed, ?, Barn, Henhouse, Paddock, Garden, Dairy, Orchard"),
+  )
+  var game = after_following_philippa(seed)
+  expect game.reply_to("notes").contains("Philippa {round} The rooster")
+  expect game.reply_to("examine philippa").ends_with("Round: {round}.")
+  expect game.replies_to(["again", "notes"])[1].contains("Philippa {round} The rooster")
+}
+
+test "following Philippa also fills in the table, and the rounds of whoever you pass" {
+  set_time_limit(120s)
+  var game = after_following_philippa(1)
+  notes = game.reply_to("notes")
+  for part in [
+    "9:05 Yard - Yard Yard Yard Barn Henhouse Yard 9:10 - - - - Barn Paddock Yard Barn 9:15",
+    "9:35 - - - Pond Pond Dairy - - 9:40 - Dairy - Dairy Dairy Orchard Yard - Their rounds",
+    "Maureen Henhouse, Paddock, Henhouse, Garden Augusta Dairy, ?, ?, ? Denise",
+    "Denise Henhouse, ?, Henhouse, ? Prudence Shed, Pond, Dairy, ? Philippa",
+    "The rooster Orchard, Barn, Paddock, Henhouse, Garden, Shed, Pond, Dairy The goat",
+    "The goat Garden, Henhouse, Yard, ?, ?, Shed Dr Pell Barn, Yard",
+  ] {
+    expect notes.contains(part)
+  }
+}
