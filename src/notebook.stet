@@ -15,48 +15,42 @@ pub spec fn Notebook.keeps_all_of(self, earlier: Notebook) -> Bool {
 
 // Whether it has the stop of everyone who can now be seen at one.
 pub spec fn Notebook.has_noted(self, farm: Farm, now: Morning) -> Bool {
-  every who: Creature {
-    if is_seen_at_stop(farm, now, who) { @stops.has((who, last_stop(farm, now, who))) }
+  every who: Creature, stop: Int {
+    if is_seen_at_stop(farm, now, who, stop) { @stops.has((who, stop)) }
   }
 }
 
 pub spec fn Notebook.has_only_noted(self, farm: Farm, now: Morning) -> Bool {
-  every seen in @stops { is_in_view(farm, now, seen.0, seen.1) }
+  every seen in @stops { is_seen_at_stop(farm, now, seen.0, seen.1) }
 }
 
 pub spec fn Notebook.knows(self, who: Creature, stop: Int) -> Bool { @stops.has((who, stop)) }
 
-// Whether the player can see the creature, in the place that's this stop of its round.
-pub spec fn is_in_view(farm: Farm, now: Morning, who: Creature, stop: Int) -> Bool {
-  now.sees(now.yard.at(who)) and farm.round(who).get(stop) == now.yard.at(who)
+// Whether the player can see the creature making this stop of its round. It's the last that the
+// creature reached in order, or for Philippa, any at which she's a step behind the rooster.
+pub spec fn is_seen_at_stop(farm: Farm, now: Morning, who: Creature, stop: Int) -> Bool {
+  round = farm.round(who)
+  now.sees(now.yard.at(who))
+    and round.get(stop) == now.yard.at(who)
+    and (stop == now.yard.walkers[Int(who)].stops_made % round.size
+      or (who == :philippa and round.get((stop + 1) % round.size) == now.yard.at(:rooster)))
 }
 
 pub fn Notebook.observe(edit self, farm: Farm, now: Morning) {
-  // Nothing is forgotten, and a stop is only learned by seeing the creature at it.
+  // Nothing is forgotten, and a stop is only learned by seeing the creature make it.
   claim every seen in old @stops { @stops.has(seen) }
   claim every seen in @stops {
-    (old @stops).has(seen)
-      or (now.sees(now.yard.at(seen.0)) and farm.round(seen.0).get(seen.1) == now.yard.at(seen.0))
+    (old @stops).has(seen) or is_seen_at_stop(farm, now, seen.0, seen.1)
   }
 
-  // Whoever is seen at the last stop that it reached has that stop learned.
-  claim every who: Creature {
-    if is_seen_at_stop(farm, now, who) { @stops.has((who, last_stop(farm, now, who))) }
-  }
+  // Whoever is seen making a stop has that stop learned.
+  claim @has_noted(farm, now)
 
   for who in Creature.all {
     walker = now.yard.walkers[Int(who)]
     stop = walker.stops_made % farm.round(who).size
     if now.sees(walker.at) and walker.at == farm.round(who)[stop] { @stops.add((who, stop)) }
   }
-}
-
-spec fn last_stop(farm: Farm, now: Morning, who: Creature) -> Int {
-  now.yard.walkers[Int(who)].stops_made % farm.round(who).size
-}
-
-spec fn is_seen_at_stop(farm: Farm, now: Morning, who: Creature) -> Bool {
-  now.sees(now.yard.at(who)) and farm.round(who).get(last_stop(farm, now, who)) == now.yard.at(who)
 }
 
 // The round, with a question mark for each stop that hasn't been seen.
