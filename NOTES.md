@@ -14,8 +14,8 @@ None.
 7. The heavens get one sentence.
 8. After any move, AGAIN or NEW, UNDO takes me back to the morning that I had, and it plays on from
    there exactly as it would have.
-9. While I stay in a farmyard, my notes keep every stop that I've seen made there. They never hold
-   anything from another.
+9. While I stay in a farmyard, my notes keep every stop that I've seen made there, Philippa's
+   included, and none that I haven't. They never hold anything from another.
 10. If I'm told that I can win, then I do win, whether I type in the PLAN or ask for ADVICE before
     each move. None of those commands is refused.
 11. I'm never told that a morning is lost while any commands could still win it.
@@ -46,6 +46,9 @@ The game's own RULES, and EXAMINE on each creature, give the habits and how bedt
 - The player sees their own place and those next door, and hears the goat's or the astronomer's
   interference from anywhere. They always know where the ladder is, and whether it's up. What a
   creature in sight looks like doing is true, even if the reason for it is out of sight.
+- A creature makes a stop when it reaches the one that it's due at next. Philippa also makes one
+  whenever she's at it a step behind the rooster, whether or not he's in sight, even if she cut a
+  corner or he's late. Any other sighting goes in the table, but not in a round.
 - The goat is convicted once for each heap that he ate, ladder that he felled and chart that he ate,
   seen or unseen, unless it was taken back.
 - A time in a hint, the solution, ADVICE or PLAN is the one on the clock when the command is to be

@@ -271,7 +271,9 @@ fn Game.obey(edit self, order: Order, edit page: Page) {
 
   claim every who: Creature, stop: Int {
     if @notebook.knows(who, stop) and not (old @notebook).knows(who, stop) {
-      any scene in @scenes { notebook.is_seen_at_stop(@puzzle.farm, scene.after, who, stop) }
+      any scene in @scenes {
+        notebook.is_seen_at_stop(@puzzle.farm, scene.after, who, stop)
+      }
     }
   }
 

@@ -46,10 +46,38 @@ pub fn Notebook.observe(edit self, farm: Farm, now: Morning) {
   // Whoever is seen making a stop has that stop learned.
   claim @has_noted(farm, now)
 
-  for who in Creature.all {
-    walker = now.yard.walkers[Int(who)]
-    stop = walker.stops_made % farm.round(who).size
-    if now.sees(walker.at) and walker.at == farm.round(who)[stop] { @stops.add((who, stop)) }
+  for i, who in Creature.all {
+    invariant every done: Creature, stop: Int {
+      if Int(done) < i and is_seen_at_stop(farm, now, done, stop) { @stops.has((done, stop)) }
+    }
+
+    @watch(farm, now, who)
+  }
+}
+
+fn Notebook.watch(edit self, farm: Farm, now: Morning, who: Creature) {
+  claim @keeps_all_of(old self)
+  claim every seen in @stops {
+    (old @stops).has(seen) or is_seen_at_stop(farm, now, seen.0, seen.1)
+  }
+
+  claim every stop: Int {
+    if is_seen_at_stop(farm, now, who, stop) { @stops.has((who, stop)) }
+  }
+
+  walker = now.yard.walkers[Int(who)]
+  if not now.sees(walker.at) { return }
+  round = farm.round(who)
+  for stop in 0..round.size {
+    invariant every done in 0..stop {
+      if is_seen_at_stop(farm, now, who, done) { @stops.has((who, done)) }
+    }
+
+    is_in_order = stop == walker.stops_made % round.size
+
+    // Philippa may cut a corner to keep up with the rooster, which stalls her count of stops.
+    is_in_pursuit = who == :philippa and round[(stop + 1) % round.size] == now.yard.at(:rooster)
+    if walker.at == round[stop] and (is_in_order or is_in_pursuit) { @stops.add((who, stop)) }
   }
 }
 
