@@ -809,3 +809,60 @@ test "following Philippa also fills in the table, and the rounds of whoever you 
     expect notes.contains(part)
   }
 }
+
+// Farmyard 1, after these lines.
+fn game_after(lines: [Str]) -> Game {
+  var game = new_game(1)
+  _ = game.replies_to(lines)
+  game
+}
+
+// What the reply would be, leaving the game as it is.
+fn Game.would_reply(self, line: Str) -> Text {
+  var game = copy self
+  game.reply_to(line)
+}
+
+// Whether the line isn't understood, and so changes nothing.
+fn Game.is_baffled_by(self, line: Str) -> Bool {
+  var game = copy self
+  game.reply_to(line).starts_with("The narrator doesn't follow") and game == self
+}
+
+test "two commands on a line aren't understood, and win on a line each" {
+  set_time_limit(120s)
+  var game = game_after(ladder_to_barn + ["ask pell to stand in orchard", "wait until 11:15"])
+  expect game.is_baffled_by("raise ladder. s")
+  replies = game.replies_to(["raise ladder", "s", "lay trail to barn"])
+  expect replies[2].contains("1. Maureen the weathervane")
+}
+
+test "a direction after a mark isn't part of the command before it" {
+  set_time_limit(120s)
+  var game = new_game(1)
+  expect game.is_baffled_by("scatter corn. n")
+  _ = game.reply_to("go to dairy")
+  for line in ["take ladder. e", "take ladder, n", "take ladder,n", "take ladder! e"] {
+    expect game.is_baffled_by(line)
+  }
+
+  expect game.would_reply("take ladder.").starts_with("9:10. You pick up the ladder")
+  expect game.would_reply("take ladder east")
+    .contains("9:20. You put the ladder up to the upturned bucket.")
+}
+
+test "one command can have its own marks" {
+  set_time_limit(120s)
+  game = new_game(1)
+  for (marked, plain) in [
+    ("Dr. Pell, go to the orchard.", "ask pell to stand in orchard"),
+    ("go north, please", "north"),
+    ("wait until 11.15", "wait until 11:15"),
+  ] {
+    expect game.would_reply(marked) == game.would_reply(plain) and not game.is_baffled_by(plain)
+  }
+}
+
+test "HELP says that a line takes one command" {
+  expect new_game().would_reply("help").contains("one command a line")
+}
