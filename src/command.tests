@@ -169,3 +169,59 @@ test "a verb by itself only takes time if it needs nothing more" {
   expect order(verb) == if verb == "throw" { some(Order.scatter) } else { none }
   expect order(each("wait", "watch")) == :wait(5) and order("scatter") == :scatter
 }
+
+// A line of each shape that has more than one word.
+const sentences: List<Text> = [
+  "go to the barn",
+  "follow dr pell",
+  "please take the ladder north",
+  "take ladder e please",
+  "put the ladder down",
+  "raise ladder s",
+  "hold the ladder",
+  "scatter corn n",
+  "lay a trail west",
+  "ask pell to stand in the pond",
+  "dr pell go north",
+  "doctor come here",
+  "astronomer go east",
+  "move the telescope north",
+  "wait 20 minutes",
+  "wait until 11.15 am",
+  "wait for the eclipse",
+  "x dr pell's hat",
+  "climb the ladder north",
+  "take maureen north",
+  "ask goat to go north",
+  "move the ladder",
+  "can i win",
+  "what now",
+  "new game",
+]
+
+test "a mark between two words is only understood after Dr, or as a comma by a name or PLEASE" {
+  sentence = each(sentences)
+  expect parse(sentence) is not none
+  words = sentence.words().list()
+  for at in 1..words.size {
+    (head, tail) = (words[..at].join(" "), words[at..].join(" "))
+    takes_comma =
+      words[at - 1] is "pell" | "doctor" | "astronomer" | "please" or words[at] == "please"
+    for mark in [".", ",", "!", "?", "...", ",!", ".\""] {
+      if words[at - 1] == "dr" or (mark == "," and takes_comma) {
+        expect parse("{head}{mark} {tail}".upper_ascii()) == parse(sentence)
+      } else {
+        for gap in ["{mark}", "{mark} ", " {mark}", " {mark}\t"] {
+          expect parse("{head}{gap}{tail}") is none
+        }
+      }
+    }
+  }
+}
+
+test "a mark before the first word or after the last changes nothing" {
+  (sentence, mark) = (each(sentences), each(".", ",", "!", "?", "?!", " . "))
+  for line in ["{sentence}{mark}", "{mark}{sentence}", "\"{sentence}{mark}\""] {
+    expect parse(line) == parse(sentence)
+  }
+}
