@@ -60,6 +60,8 @@ The game's own RULES, and EXAMINE on each creature, give the habits and how bedt
   time's minutes are two digits.
 - A command that takes several turns is refused whole if it can't be done, but the eclipse may cut
   it short. A line that's only partly understood does nothing.
+- A comma may follow any name that Dr Pell answers to: PELL, DOCTOR or ASTRONOMER. A mark that's
+  allowed never divides a line, so TAKE LADDER, PLEASE, NORTH is one command.
 - A hen who can't get any perch sleeps on the ground, and ranks below those who did.
 - A farmyard isn't dealt if the ladder, the astronomer or one handful at the ladder's foot, put in
   place on the last turn of an idle morning, would win it. Nor is it if a handful with no ladder up,

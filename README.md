@@ -28,6 +28,10 @@ farmyard 1:
     lay a trail of corn to the barn
     END
 
+The game takes one command a line. A line with a full stop, comma, exclamation mark or question mark
+between two words isn't understood, and takes no time. The exceptions are a mark after "Dr", a comma
+after Dr Pell's name or beside `please`, and the point in a time.
+
 If the goat is coming for a ladder that's up where you are, `hold ladder` keeps him from felling it
 for one turn, even the last. It doesn't stop Dr Pell.
 

@@ -51,6 +51,7 @@ pub type Command = order(Order) | query(Query) | hint | undo | again | new | qui
 type Link = bare | toward | into | at
 
 pub fn parse(line: Str) -> Command? {
+  if has_break(line.lower_ascii()) { return none }
   typed = typed_words(line)
   link = typed.filter_map(word => preposition(word)).first() else :bare
   owned = telling_words(typed)
@@ -124,6 +125,30 @@ fn parse_order(said: [Str], link: Link) -> Order? {
     ["go", to] | [to] => :go(try target(to))
     else => none
   }
+}
+
+// Whether a mark divides the line, so that it may be two commands.
+fn has_break(line: Str) -> Bool {
+  var rest = line.trim_chars(spacing)
+  while rest.bytes.find_in(spacing) is some(end) {
+    next = rest.bytes.skip(end, spacing)
+    (before, gap) = (rest[..end], rest[end..next])
+    rest = rest[next..]
+    after = rest[..(rest.bytes.find_in(spacing) else rest.size)]
+    if is_break(before, gap, after) { return true }
+  }
+
+  false
+}
+
+const spacing = ascii_set_where(c => c.is_space() or c == ',' or punctuation.has(c))
+
+// `gap` is all that comes between the two words.
+fn is_break(before: Str, gap: Str, after: Str) -> Bool {
+  if before == "dr" { return false }
+  if gap == "." and minute_of_day("{before}.{after}") is not none { return false }
+  if gap.has('.') or gap.has('!') or gap.has('?') { return true }
+  gap.has(',') and before is not "pell" | "doctor" | "astronomer" | "please" and after != "please"
 }
 
 // The line's words in lower case, without their punctuation.

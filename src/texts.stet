@@ -32,6 +32,7 @@ pub fn help(edit page: Page) {
     ("again", "start this morning over, or NEW for the next farmyard"),
     ("quit", "leave them to it"),
   ])
+  page.say("Type one command a line. Two with a full stop or a comma between won't be understood.")
 }
 
 pub fn rules(edit page: Page) {
