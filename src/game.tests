@@ -866,3 +866,38 @@ test "one command can have its own marks" {
 test "HELP says that a line takes one command" {
   expect new_game().would_reply("help").contains("one command a line")
 }
+
+test "standing by the ladder doesn't raise it, and standing it up does" {
+  set_time_limit(120s)
+  game = game_after(["go to dairy"])
+  for line in ["STAY BY THE LADDER", "STAY WITH THE LADDER", "STAND BY THE LADDER"] {
+    expect game.is_baffled_by(line)
+  }
+
+  for line in ["STAND THE LADDER UP", "STAND THE LADDER AGAINST THE CHURN"] {
+    expect game.would_reply(line).starts_with("9:10. You put the ladder up to the milk churn.")
+  }
+
+  for line in ["GET THE LADDER", "PICK UP THE LADDER"] {
+    expect game.would_reply(line).starts_with("9:10. You pick up the ladder")
+  }
+}
+
+test "getting on the ladder is climbing it, and leaves it up" {
+  set_time_limit(120s)
+  var game = game_after(["go to dairy", "raise ladder"])
+  before = game
+  for line in ["GET ON THE LADDER", "GET UP THE LADDER"] {
+    expect game.reply_to(line)
+      == "If you woke up highest you'd be in charge, and you've seen the job."
+    expect game == before and game.is_ladder_up_here()
+  }
+}
+
+test "asking Dr Pell for the churn doesn't post him there, and asking him to stand by it does" {
+  set_time_limit(120s)
+  var game = game_after(["go to dairy"])
+  expect game.is_baffled_by("ASK PELL FOR MILK CHURN")
+  _ = game.reply_to("ASK PELL TO STAND BY THE MILK CHURN")
+  expect game.now().yard.post == game.puzzle.farm.square(:dairy)
+}
