@@ -225,3 +225,54 @@ test "a mark before the first word or after the last changes nothing" {
     expect parse(line) == parse(sentence)
   }
 }
+
+// Verbs that the player can do with nothing in hand, and words that say where.
+const body_verbs: List<Text> = ["stand", "stay", "come", "get", "move", "lean", "drop", "wait"]
+
+const positions: List<Text> =
+  whither + whereabouts + ["with", "over", "around", "on top of", "up on", "up to", "down by"]
+
+test "no line about where the player stands moves the ladder, or Dr Pell" {
+  verb = each(body_verbs + going_verbs)
+  for position in positions {
+    expect order("{verb} {position} the ladder") is none
+    for end in ["up", "down", "here", "north", "in the barn", "to the barn"] {
+      expect order("please {verb} {position} the ladder {end}") is none
+      expect order("{verb} {position} dr pell {end}") is none
+    }
+  }
+}
+
+test "the ladder isn't something to stay or come, and getting up or down it doesn't move it" {
+  end = each("", "up", "here", "in the barn")
+  expect parse("{each("stay", "come", "stay up", "come up", "get down")} the ladder {end}") is none
+  for way in ["on", "onto", "on to", "up", "up on", "on top of"] {
+    expect query("get {way} the ladder {end}") == :climb
+  }
+}
+
+test "a small word that belongs to the verb still handles the ladder" {
+  expect order(each("stand up", "set up") + " the ladder") == :raise_ladder
+  expect order("lift up the ladder") == :take_ladder
+  expect order(each("take down the ladder", "get the ladder down")) == :drop_ladder
+  expect order(each("carry over the ladder", "move the ladder over") + " to the barn")
+    == :move_ladder(:place(:barn))
+}
+
+test "Dr Pell is moved by asking him to stand by a thing, and never by asking for it" {
+  (name, place) = each(place_names())
+  for verb in ["ask", "tell", "send", "persuade"] {
+    for words in ["pell to stand by", "pell to stay with", "for Dr Pell to go to"] {
+      expect order("{verb} {words} {name}") == :persuade(:place(place))
+    }
+
+    for words in ["pell for", "pell to go for", "pell for the hat in", "for the telescope in"] {
+      expect order("{verb} {words} {name}") is none
+    }
+
+    expect order("{verb} pell in {name} for some milk") is none
+    expect order("{verb} for Dr Pell's {name.trim_prefix("the ")}") is none
+  }
+
+  expect order("pell, go for {name}") is none
+}
