@@ -56,7 +56,8 @@ pub fn parse(line: Str) -> Command? {
   link = typed.filter_map(word => preposition(word)).first() else :bare
   owned = telling_words(typed)
   said = owned.map(word => word[..])
-  if parse_order(said, link) is some(order) { return :order(order) }
+  if is_climbing(lead_up(typed, "ladder")) { return :query(:climb) }
+  if parse_order(said, link) is some(order) and is_meant(order, typed) { return :order(order) }
   match said {
     ["hint"] => :hint
     ["undo"] => :undo
@@ -127,6 +128,50 @@ fn parse_order(said: [Str], link: Link) -> Order? {
   }
 }
 
+// An order is matched without the line's small words, which may show that it says something else.
+fn is_meant(order: Order, typed: [Text]) -> Bool {
+  match order {
+    :take_ladder | :drop_ladder | :raise_ladder | :move_ladder(_) =>
+      not is_about_player(lead_up(typed, "ladder"))
+    :persuade(_) => not is_about_player(lead_up(typed, "astronomer")) and not asks_for_thing(typed)
+    else => true
+  }
+}
+
+// The words from the verb up to the noun, such as STAND BY THE. It's empty if there's no such noun.
+fn lead_up(typed: [Text], noun: Str) -> [Text] {
+  words = typed[..(typed.find_where(word => usual_form(word) == noun) else 0)]
+  words[(words.find_where(word => not is_small(word)) else words.size)..]
+}
+
+fn is_climbing(lead: [Text]) -> Bool {
+  lead.first() == "get" and lead.any(word => word is "on" | "onto" | "up")
+}
+
+fn is_about_player(lead: [Text]) -> Bool {
+  verb = lead.first() else return false
+  verb is "stay" | "come" or lead.any(word => places_player(verb, word))
+}
+
+// Whether the word says where the player is to be, as in GET DOWN THE LADDER, and isn't just part
+// of the verb, as in TAKE DOWN THE LADDER or TALK TO PELL.
+fn places_player(verb: Str, word: Str) -> Bool {
+  if usual_form(verb) is "ask" | "talk" { return false }
+  match word {
+    "up" | "down" => verb == "get"
+    "over" | "around" => verb is "get" | "stand" | "move" | "lean" | "drop"
+    else => word == "with" or preposition(word) is not none
+  }
+}
+
+// Only Dr Pell himself can be asked for, as in ASK FOR PELL TO STAND IN THE BARN.
+fn asks_for_thing(typed: [Text]) -> Bool {
+  at = typed.find_last_where(word => word == "for") else return false
+  typed[at..].has("pell's") or not typed[at..].any(word => is_name_for_pell(word))
+}
+
+fn is_name_for_pell(word: Str) -> Bool { word is "dr" | "doctor" | "pell" | "astronomer" }
+
 // Whether a mark divides the line, so that it may be two commands.
 fn has_break(line: Str) -> Bool {
   var rest = line.trim_chars(spacing)
@@ -148,7 +193,7 @@ fn is_break(before: Str, gap: Str, after: Str) -> Bool {
   if before == "dr" { return false }
   if gap == "." and minute_of_day("{before}.{after}") is not none { return false }
   if gap.has('.') or gap.has('!') or gap.has('?') { return true }
-  gap.has(',') and before is not "pell" | "doctor" | "astronomer" | "please" and after != "please"
+  gap.has(',') and not is_name_for_pell(before) and before != "please" and after != "please"
 }
 
 // The line's words in lower case, without their punctuation.
@@ -168,7 +213,7 @@ fn telling_words(typed: [Text]) -> List<Text> {
       usual_form(form)
     }
 
-    if word.is_empty() or is_filler(word) or preposition(word) is not none { continue }
+    if is_small(word) { continue }
 
     // "A trail of corn" is one thing, and so are "Dr Pell", "the pear tree" and "the perch here".
     if found.last() is some(last) {
@@ -184,6 +229,10 @@ fn telling_words(typed: [Text]) -> List<Text> {
 }
 
 const punctuation = ascii_set(".!?\"'")
+
+fn is_small(word: Str) -> Bool {
+  word.is_empty() or is_filler(word) or preposition(word) is not none
+}
 
 table preposition(word: Str) -> Link? {
   "to" or "toward" or "towards"             => :toward
