@@ -901,3 +901,16 @@ test "asking Dr Pell for the churn doesn't post him there, and asking him to sta
   _ = game.reply_to("ASK PELL TO STAND BY THE MILK CHURN")
   expect game.now().yard.post == game.puzzle.farm.square(:dairy)
 }
+
+test "somewhere else isn't here" {
+  set_time_limit(120s)
+  var game = new_game(1)
+  expect game.is_baffled_by("SCATTER CORN SOMEWHERE ELSE")
+  expect game.is_baffled_by("WAIT ELSEWHERE")
+  expect game.is_baffled_by("SEND PELL IN THE BARN SOMEWHERE ELSE")
+  _ = game.replies_to(["go to dairy", "take ladder"])
+  expect game.is_baffled_by("RAISE THE LADDER SOMEWHERE ELSE")
+  expect game.is_baffled_by("DROP LADDER ELSEWHERE")
+  expect game.reply_to("MOVE THE LADDER SOMEWHERE ELSE").starts_with("Where to?")
+  expect game.reply_to("PERSUADE THE ASTRONOMER TO STAND SOMEWHERE ELSE").contains("know where")
+}
