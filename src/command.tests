@@ -276,3 +276,23 @@ test "Dr Pell is moved by asking him to stand by a thing, and never by asking fo
 
   expect order("pell, go for {name}") is none
 }
+
+const lines_that_ask_where: List<Text> = [
+  "go", "move the ladder", "put the ladder", "lay a trail", "send pell", "ask pell to stand",
+]
+
+test "wherever a line says somewhere else, it asks where or isn't understood" {
+  short: List<Text> = ["wait", "scatter corn", "drop ladder", "n", "follow", "look", "undo", "new"]
+  line = each(sentences + short + lines_that_ask_where)
+  words = line.words().list()
+  for at in 0..=words.size {
+    for away in ["somewhere else", "elsewhere", "to SOMEWHERE ELSE"] {
+      said = parse("{words[..at].join(" ")} {away} {words[at..].join(" ")}.")
+      if lines_that_ask_where.has(line) {
+        expect said is some(:query(:unfinished(_))) and said == parse(line)
+      } else {
+        expect said is none
+      }
+    }
+  }
+}
