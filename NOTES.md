@@ -56,6 +56,8 @@ The game's own RULES, and EXAMINE on each creature, give the habits and how bedt
 - "The perch" is the one where the player is. PUT or SET the ladder somewhere raises it there.
 - A line about where the player stands never moves the ladder, or Dr Pell. GET ON or GET UP the
   ladder is answered as CLIMB is. Asking Dr Pell for a thing never moves him.
+- A line with "somewhere else" or "elsewhere" never takes time. It asks where if it would without
+  those words, and otherwise it isn't understood.
 - Corn that's put in a place is one handful. Corn that's sent to or toward one is a trail.
 - A direction given to the astronomer is taken from where he is.
 - A wait is in minutes unless it says turns. It's rounded up to a turn, and ends at the eclipse. A

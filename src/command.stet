@@ -53,6 +53,15 @@ type Link = bare | toward | into | at
 pub fn parse(line: Str) -> Command? {
   if has_break(line.lower_ascii()) { return none }
   typed = typed_words(line)
+  command = try parse_words(typed)
+
+  // "Somewhere else" rules out one place and names no other, so the only answer is to ask where.
+  asks_where = command is :query(:unfinished(gap)) and gap != :whom_to_follow
+  if typed.any(word => word is "else" | "elsewhere") and not asks_where { return none }
+  command
+}
+
+fn parse_words(typed: [Text]) -> Command? {
   link = typed.filter_map(word => preposition(word)).first() else :bare
   owned = telling_words(typed)
   said = owned.map(word => word[..])
