@@ -914,3 +914,18 @@ test "somewhere else isn't here" {
   expect game.reply_to("MOVE THE LADDER SOMEWHERE ELSE").starts_with("Where to?")
   expect game.reply_to("PERSUADE THE ASTRONOMER TO STAND SOMEWHERE ELSE").contains("know where")
 }
+
+test "11 AM is a time to wait until, and not a number of minutes" {
+  set_time_limit(120s)
+  game = new_game(1)
+  for line in ["WAIT FOR 11 AM", "WAIT 11 AM", "WAIT FOR 11:00"] { expect game.is_baffled_by(line) }
+  for (line, time) in [
+    ("WAIT UNTIL 11 AM", "11:00"),
+    ("WAIT FOR 11 MINUTES", "9:15"),
+    ("WAIT FOR THE ECLIPSE", "11:30"),
+  ] {
+    var later = copy game
+    _ = later.reply_to(line)
+    expect morning.clock(later.now().turn) == time
+  }
+}
