@@ -296,3 +296,17 @@ test "wherever a line says somewhere else, it asks where or isn't understood" {
     }
   }
 }
+
+test "a number with AM after it is only ever a time of day" {
+  hour = each(0..=30)
+  for start in ["wait", "wait for", "z"] {
+    expect order("{start} {hour}") == :wait(hour)
+    for end in ["am", "AM.", "a.m.", "am please", "am minutes", "am turns", "minutes am"] {
+      expect parse("{start} {hour} {end}") is none
+    }
+  }
+
+  for time in ["{hour}", "{hour}:15", "{hour}.15"] {
+    expect parse("wait until {time} am") == parse("wait until {time}")
+  }
+}
