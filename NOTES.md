@@ -61,7 +61,7 @@ The game's own RULES, and EXAMINE on each creature, give the habits and how bedt
 - Corn that's put in a place is one handful. Corn that's sent to or toward one is a trail.
 - A direction given to the astronomer is taken from where he is.
 - A wait is in minutes unless it says turns. It's rounded up to a turn, and ends at the eclipse. A
-  time's minutes are two digits.
+  time's minutes are two digits. A number with AM after it is never a length of time.
 - A command that takes several turns is refused whole if it can't be done, but the eclipse may cut
   it short. A line that's only partly understood does nothing.
 - A comma may follow any name that Dr Pell answers to: PELL, DOCTOR or ASTRONOMER. A mark that's

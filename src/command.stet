@@ -107,7 +107,7 @@ fn parse_order(said: [Str], link: Link) -> Order? {
   match said {
     ["wait" | "watch"] => :wait(5)
     ["wait", "sky"] | ["wait", "until", "sky"] if link != :at => :wait_for_eclipse
-    ["wait", "until", time] => :wait_until(try minute_of_day(time))
+    ["wait", "until", time] | ["wait", "until", time, "am"] => :wait_until(try minute_of_day(time))
     ["wait", number] | ["wait", number, "minutes"] if link == :bare => :wait(try count(number))
     ["wait", number, "turns"] if link == :bare => :wait(try Size.of((try count(number)) * 5))
     ["take", "ladder"] | ["take", "up", "ladder"] | ["take", "ladder", "up" | "here"] =>
@@ -253,7 +253,7 @@ table preposition(word: Str) -> Link? {
 table is_filler(word: Str) -> Bool {
   "the" or "a" or "an" or "some" or "my" or "please" or "of" or "handful" or "around" => true
   "for" or "over" or "with" or "somewhere" or "else" or "elsewhere" => true
-  "top" or "milk" or "rowing" or "upturned" or "cab" or "am" => true
+  "top" or "milk" or "rowing" or "upturned" or "cab" => true
   else => false
 }
 
