@@ -24,6 +24,7 @@ None.
 13. The goat never fells a ladder in a turn when I'm holding it.
 14. In a morning when I never hold the ladder, every creature does just what it did before there was
     a HOLD LADDER.
+15. A line that's only partly understood takes no time and changes nothing.
 
 ## Other rules
 The game's own RULES, and EXAMINE on each creature, give the habits and how bedtime works. Besides:
@@ -45,7 +46,8 @@ The game's own RULES, and EXAMINE on each creature, give the habits and how bedt
   and fails, and it's Dr Pell who did it. If nobody is holding it, it's the goat who did.
 - The player sees their own place and those next door, and hears the goat's or the astronomer's
   interference from anywhere. They always know where the ladder is, and whether it's up. What a
-  creature in sight looks like doing is true, even if the reason for it is out of sight.
+  creature in sight looks like doing is true, and so is where EXAMINE says that she'd sleep, even if
+  that hints at someone or something out of sight.
 - A creature makes a stop when it reaches the one that it's due at next. Philippa also makes one
   whenever she's at it a step behind the rooster, whether or not he's in sight, even if she cut a
   corner or he's late. Any other sighting goes in the table, but not in a round.
@@ -63,7 +65,7 @@ The game's own RULES, and EXAMINE on each creature, give the habits and how bedt
 - A wait is in minutes unless it says turns. It's rounded up to a turn, and ends at the eclipse. A
   time's minutes are two digits. A number with AM after it is never a length of time.
 - A command that takes several turns is refused whole if it can't be done, but the eclipse may cut
-  it short. A line that's only partly understood does nothing.
+  it short.
 - A comma may follow any name that Dr Pell answers to: PELL, DOCTOR or ASTRONOMER. A mark that's
   allowed never divides a line, so TAKE LADDER, PLEASE, NORTH is one command.
 - A hen who can't get any perch sleeps on the ground, and ranks below those who did.
@@ -93,13 +95,15 @@ The game's own RULES, and EXAMINE on each creature, give the habits and how bedt
 - From 11:00 on, those three are exact, and their way is the best: on the weathervane if it can be,
   and then with the fewest turns that aren't waits. All the other perches count alike. They try
   holding the ladder like anything else, and it isn't a wait.
-- Before 11:00, they give the rest of SOLUTION if everything stands as it does in SOLUTION at that
-  time. Otherwise they give the best way that waits until 11:00, or can't see a way yet.
+- Before 11:00, they give the rest of SOLUTION if the player has followed it so far, and may if
+  other commands led to the same point. Otherwise they give the best way that waits until 11:00, or
+  can't see a way yet.
 - With no way to give, and after a loss, they say how many UNDOs reach the latest point in this
   morning from which they see one, and the time there. After a win, there's nothing left to arrange.
-- Their answer depends only on the farmyard and on how the morning stands, or on its commands for
-  the count of UNDOs. It may rely on what the player can't see. It never says where a creature is or
-  will be, beyond Maureen's perch and the place in a command to Dr Pell.
+- Their answer depends only on the farmyard and on this morning's commands. It may rely on what the
+  player can't see. It never says where a creature is or will be, beyond Maureen's perch and the
+  place in a command to Dr Pell.
 - The prompt that follows a lost ending mentions CHANCES. After 9:00 and before the eclipse,
   SOLUTION adds that PLAN works from where you are.
-- The game ends on QUIT or at the end of input, with exit code 0, win or lose. Nothing is saved.
+- The game ends at once on Q, QUIT or EXIT, or at the end of input, with exit code 0, win or lose.
+  Nothing is saved.

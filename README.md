@@ -81,8 +81,9 @@ is that the game never crashes.
   than every other, and is only on the weathervane if the ladder is up at the Barn.
 - **Sight** reaches your place and those next door. A place's contents are only listed, and a meal
   is only told, if it's in sight. A sound from out of sight is told the same way whoever made it,
-  and wherever. That the rest of a turn's telling, a look around and EXAMINE give away nobody who's
-  out of sight is only tested.
+  and wherever. That the rest of a turn's telling, a look around and EXAMINE never name the place of
+  anyone out of sight is only tested. EXAMINE's forecast may still hint at someone who's out of
+  sight, as when a hen would sleep on Dr Pell's hat.
 - **The notes** learn a stop on a creature's round whenever you see it reach the one that it's due
   at next, even during a long wait. They also learn any stop where you see Philippa a step behind
   the rooster, even if she cut a corner or he's late. They learn no other, and forget nothing while

@@ -1,5 +1,7 @@
 # Reviews
 
+The five bugs below have been fixed. The owner settled the questions with no change to the game.
+
 ## 2027-01-06, at 703f2e9
 
 Three small bugs. None is in the creatures' moves, bedtime or the verdict.
