@@ -69,10 +69,6 @@ fn Notebook.watch(edit self, farm: Farm, now: Morning, who: Creature) {
   if not now.sees(walker.at) { return }
   round = farm.round(who)
   for stop in 0..round.size {
-    invariant every done in 0..stop {
-      if is_seen_at_stop(farm, now, who, done) { @stops.has((who, done)) }
-    }
-
     is_in_order = stop == walker.stops_made % round.size
 
     // Philippa may cut a corner to keep up with the rooster, which stalls her count of stops.

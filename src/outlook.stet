@@ -54,6 +54,7 @@ pub fn Outlook.of(puzzle: Puzzle, now: Morning, earlier: [Morning]) -> Outlook {
   if way_from(edit search, puzzle.plan, now) is some(way) { return :winnable(way) }
 
   for i, then in earlier {
+    // From 11:00 on, a point is only passed over if nothing could win it.
     invariant every passed in earlier[..i] {
       passed.turn < 24 or not passed.can_be_won(puzzle.farm)
     }

@@ -48,6 +48,7 @@ proof fn ticks_alike(
     due.at == habits.due_at(farm, before, who)
       and due.stop == (before.walkers[Int(who)].stops_made + 1) % farm.round(who).size
   } by {
+    // The sketch keeps a position in the round, where the yard counts every stop since nine.
     goes_round(before.walkers[Int(who)].stops_made, farm.round(who).size)
   }
 
