@@ -48,9 +48,9 @@ The game's own RULES, and EXAMINE on each creature, give the habits and how bedt
   interference from anywhere. They always know where the ladder is, and whether it's up. What a
   creature in sight looks like doing is true, and so is where EXAMINE says that she'd sleep, even if
   that hints at someone or something out of sight.
-- A creature makes a stop when it reaches the one that it's due at next. Philippa also makes one
-  whenever she's at it a step behind the rooster, whether or not he's in sight, even if she cut a
-  corner or he's late. Any other sighting goes in the table, but not in a round.
+- A stop is learned when a creature is seen at the last one that it reached in order. Philippa's is
+  also learned whenever she's seen at it a step behind the rooster, whether or not he's in sight,
+  even if she cut a corner or he's late. Any other sighting goes in the table, but not in a round.
 - The goat is convicted once for each heap that he ate, ladder that he felled and chart that he ate,
   seen or unseen, unless it was taken back.
 - A time in a hint, the solution, ADVICE or PLAN is the one on the clock when the command is to be

@@ -84,10 +84,10 @@ is that the game never crashes.
   and wherever. That the rest of a turn's telling, a look around and EXAMINE never name the place of
   anyone out of sight is only tested. EXAMINE's forecast may still hint at someone who's out of
   sight, as when a hen would sleep on Dr Pell's hat.
-- **The notes** learn a stop on a creature's round whenever you see it reach the one that it's due
-  at next, even during a long wait. They also learn any stop where you see Philippa a step behind
-  the rooster, even if she cut a corner or he's late. They learn no other, and forget nothing while
-  you stay in the farmyard. A new farmyard's notes hold only what can be seen there at nine.
+- **The notes** learn a stop on a creature's round whenever you see it at the last one that it
+  reached in order, even in a long wait. They also learn any stop where you see Philippa a step
+  behind the rooster, even if she cut a corner or he's late. They learn no other, and forget nothing
+  while you stay in the farmyard. A new farmyard's notes hold only what can be seen there at nine.
 - **UNDO** takes back one step: a command that took time, a NEW, or an AGAIN after 9:00. It restores
   the farmyard and the whole morning as they were, and the earlier steps can still be taken back. It
   never tells the ending again. Taking back NEW restores the notes and your place in the hints, and
