@@ -192,6 +192,13 @@ test "only this morning's UNDOs are counted, whatever was dropped or brought bac
   expect reply(edit game, "chances") == expected
 }
 
+test "a morning that's started over can be won again" {
+  set_time_limit(120s)
+  var game = game_after(["WAIT", "WAIT", "WAIT", "AGAIN"])
+  expect reply(edit game, "CHANCES")
+    == "This morning can still be won. The narrator has checked, and says no more."
+}
+
 // In farmyard 360, nothing wins from here without holding the ladder.
 const goat_is_coming: List<Str> = [
   "go to shed",

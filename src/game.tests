@@ -929,3 +929,88 @@ test "11 AM is a time to wait until, and not a number of minutes" {
     expect morning.clock(later.now().turn) == time
   }
 }
+
+test "a blank line gets no reply, a lone mark isn't understood, and neither is a step" {
+  set_time_limit(120s)
+  var game = new_game(1), page = Page.new()
+  for line in ["", "   "] { expect game.answer(line, edit page) == :carry_on }
+  expect page.lines.is_empty()
+  expect game.reply_to(".").starts_with("The narrator doesn't follow")
+  expect morning.clock(game.now().turn) == "9:00"
+  expect game.reply_to("undo").starts_with("Nothing has happened yet.")
+}
+
+test "a hen can be talked to but not handled, and neither takes any time" {
+  set_time_limit(120s)
+  var game = new_game(1)
+  expect game.replies_to(["TALK TO MAUREEN", "TAKE MAUREEN", "SHOVE DENISE"]) == [
+    "Maureen looks behind her to see who you're talking to.",
+    "A hen who is put somewhere has only been put there. She has to go by herself.",
+    "That would be a coup. This is to be done constitutionally, with corn.",
+  ]
+  expect morning.clock(game.now().turn) == "9:00"
+}
+
+test "you, the corn and the ladder can be examined" {
+  set_time_limit(120s)
+  var game = new_game(1)
+  expect game.reply_to("X ME") == "A kingmaker, in wellingtons."
+  expect game.reply_to("X CORN").ends_with("You have 6 handfuls.")
+  expect game.reply_to("X LADDER").ends_with("The ladder is lying in the Dairy.")
+}
+
+test "GO or FOLLOW by itself gets a question back" {
+  set_time_limit(120s)
+  var game = new_game(1)
+  expect game.reply_to("GO") == "Where to? Try GO NORTH, or GO TO BARN."
+  expect game.reply_to("FOLLOW") == "Follow whom? Try FOLLOW MAUREEN."
+}
+
+test "another word for the same thing gets the same reply" {
+  set_time_limit(120s)
+  game = new_game(1)
+  for (other, usual) in [
+    ("TIME", "LOOK"),
+    ("PERCHES", "MAP"),
+    ("READ NOTEBOOK", "NOTES"),
+    ("INV", "INVENTORY"),
+    ("COMMANDS", "HELP"),
+    ("HELP RULES", "RULES"),
+    ("LOOK UP", "X SUN"),
+    ("X COCKEREL", "X ROOSTER"),
+    ("SPRINKLE GRAIN", "SCATTER CORN"),
+    ("WAIT 10 MINS", "WAIT 2 TURNS"),
+    ("VISIT THE COOP", "GO TO HENHOUSE"),
+  ] {
+    expect game.would_reply(other) == game.would_reply(usual) and not game.is_baffled_by(usual)
+  }
+}
+
+test "the ladder can't be dropped, taken or raised if it is already" {
+  set_time_limit(120s)
+  var game = game_after(["GO TO DAIRY"])
+  var fresh = copy game
+  expect game.reply_to("DROP LADDER") == "The ladder is as down as it gets."
+  expect game.replies_to(["TAKE LADDER", "TAKE LADDER"])[1]
+    == "You have the ladder. It's why you keep hitting things."
+  expect morning.clock(game.now().turn) == "9:10"
+  expect fresh.replies_to(["RAISE LADDER", "RAISE LADDER"])[1]
+    == "The ladder is up already. Enjoy it while it lasts."
+}
+
+test "a trail or a handful is refused without the corn for it" {
+  set_time_limit(120s)
+  var game = game_after(List.filled(5, "SCATTER CORN"[..]))
+  expect game.reply_to("LAY TRAIL TO ORCHARD")
+    == "That would take more corn than you have, which is 1 handful."
+  expect game.replies_to(["SCATTER CORN", "SCATTER CORN"])[1]
+    == "You are out of corn. Denise knew before you did."
+  expect morning.clock(game.now().turn) == "9:30"
+}
+
+test "looking, asking and mistyping leave the hints where they are" {
+  set_time_limit(120s)
+  var game = game_after(["HINT", "MAP", "NOTES", "SOLUTION", "FROBNICATE"])
+  expect game.reply_to("HINT")
+    == "There's a way to win here with Dr Pell sent to the Orchard. (HINT again for more.)"
+}

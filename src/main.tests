@@ -38,6 +38,13 @@ test "nothing is read after quit" with scenarios {
   })
 }
 
+test "EXIT ends the game as QUIT does" with scenarios {
+  set_time_limit(120s)
+  with_tool(() => {
+    expect run_command("1", input: "EXIT\nnorth\n") == run_command("1", input: "QUIT\nnorth\n")
+  })
+}
+
 test "a seed has to be a number" with scenarios {
   with_tool(() => {
     expect run_command("goat").exit_code == 2
