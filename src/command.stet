@@ -1,6 +1,7 @@
 // Reads a typed line. A line is understood whole or not at all, so a slip never costs a turn.
 import ./cast { Creature, Place }
 import ./grid { Direction }
+import ./words { count, mention_of_pell, minute_of_day, usual_form }
 
 pub type Target = place(Place) | way(Direction) | here
 pub type Thing = creature(Creature) | place(Place) | ladder | corn | sky | yourself
@@ -51,8 +52,8 @@ pub type Command = order(Order) | query(Query) | hint | undo | again | new | qui
 type Link = bare | toward | into | at
 
 pub fn parse(line: Str) -> Command? {
-  if has_break(line.lower_ascii()) { return none }
-  typed = typed_words(line)
+  lower = line.lower_ascii()
+  typed = (try words.split(lower)).map(word => "{word}")
   command = try parse_words(typed)
 
   // "Somewhere else" rules out one place and names no other, so the only answer is to ask where.
@@ -149,8 +150,8 @@ fn is_meant(order: Order, typed: [Text]) -> Bool {
 
 // The words from the verb up to the noun, such as STAND BY THE. It's empty if there's no such noun.
 fn lead_up(typed: [Text], noun: Str) -> [Text] {
-  words = typed[..(typed.find_where(word => usual_form(word) == noun) else 0)]
-  words[(words.find_where(word => not is_small(word)) else words.size)..]
+  head = typed[..(typed.find_where(word => usual_form(word) == noun) else 0)]
+  head[(head.find_where(word => not is_small(word)) else head.size)..]
 }
 
 fn is_climbing(lead: [Text]) -> Bool {
@@ -176,39 +177,8 @@ fn places_player(verb: Str, word: Str) -> Bool {
 // Only Dr Pell himself can be asked for, as in ASK FOR PELL TO STAND IN THE BARN.
 fn asks_for_thing(typed: [Text]) -> Bool {
   at = typed.find_last_where(word => word == "for") else return false
-  typed[at..].has("pell's") or not typed[at..].any(word => is_name_for_pell(word))
-}
-
-fn is_name_for_pell(word: Str) -> Bool { word is "dr" | "doctor" | "pell" | "astronomer" }
-
-// Whether a mark divides the line, so that it may be two commands.
-fn has_break(line: Str) -> Bool {
-  var rest = line.trim_chars(spacing)
-  while rest.bytes.find_in(spacing) is some(end) {
-    next = rest.bytes.skip(end, spacing)
-    (before, gap) = (rest[..end], rest[end..next])
-    rest = rest[next..]
-    after = rest[..(rest.bytes.find_in(spacing) else rest.size)]
-    if is_break(before, gap, after) { return true }
-  }
-
-  false
-}
-
-const spacing = ascii_set_where(c => c.is_space() or c == ',' or punctuation.has(c))
-
-// `gap` is all that comes between the two words.
-fn is_break(before: Str, gap: Str, after: Str) -> Bool {
-  if before == "dr" { return false }
-  if gap == "." and minute_of_day("{before}.{after}") is not none { return false }
-  if gap.has('.') or gap.has('!') or gap.has('?') { return true }
-  gap.has(',') and not is_name_for_pell(before) and before != "please" and after != "please"
-}
-
-// The line's words in lower case, without their punctuation.
-fn typed_words(line: Str) -> List<Text> {
-  spaced = line.lower_ascii().replace(",", " ")
-  spaced.words().map(word => "{if word == "?" { word } else { word.trim_chars(punctuation) }}")
+  mentions = typed[at..].filter_map(word => mention_of_pell(word))
+  mentions.has(:possessive) or not mentions.has(:name)
 }
 
 // Each word in its usual form, without the prepositions and the words that add nothing.
@@ -237,8 +207,6 @@ fn telling_words(typed: [Text]) -> List<Text> {
   found
 }
 
-const punctuation = ascii_set(".!?\"'")
-
 fn is_small(word: Str) -> Bool {
   word.is_empty() or is_filler(word) or preposition(word) is not none
 }
@@ -255,53 +223,6 @@ table is_filler(word: Str) -> Bool {
   "for" or "over" or "with" or "somewhere" or "else" or "elsewhere" => true
   "top" or "milk" or "rowing" or "upturned" or "cab" => true
   else => false
-}
-
-fn usual_form(word: Str) -> Str {
-  match word {
-    "n" => "north"
-    "e" => "east"
-    "s" => "south"
-    "w" => "west"
-    "walk" | "run" | "enter" | "visit" => "go"
-    "l" | "x" | "examine" | "inspect" | "read" => "look"
-    "get" | "grab" | "pick" | "lift" | "catch" => "take"
-    "carry" | "drag" | "bring" | "push" | "shove" | "shoo" | "kick" | "pet" => "move"
-    "set" | "place" => "put"
-    "lower" => "drop"
-    "lean" | "prop" | "erect" => "raise"
-    "sprinkle" | "throw" | "spread" => "scatter"
-    "make" => "lay"
-    "persuade" | "send" | "convince" | "tell" => "ask"
-    "speak" | "greet" => "talk"
-    "come" | "stay" => "stand"
-    "z" => "wait"
-    "till" => "until"
-    "minute" | "min" | "mins" => "minutes"
-    "turn" => "turns"
-    "grain" => "corn"
-    "dr" | "doctor" | "pell" | "pell's" | "hat" | "telescope" => "astronomer"
-    "cockerel" => "rooster"
-    "sun" | "moon" | "eclipse" | "heavens" => "sky"
-    "myself" | "self" => "me"
-    "bucket" => "yard"
-    "boat" => "pond"
-    "churn" => "dairy"
-    "gatepost" => "paddock"
-    "scarecrow" => "garden"
-    "tractor" | "tractor's" => "shed"
-    "coop" => "henhouse"
-    "perch" => "here"
-    "pear" | "tree" => "orchard"
-    "weathervane" | "vane" => "barn"
-    "m" => "map"
-    "notebook" => "notes"
-    "i" | "inv" => "inventory"
-    "?" | "commands" => "help"
-    "restart" => "again"
-    "q" | "exit" => "quit"
-    else => word
-  }
 }
 
 fn creature(word: Str) -> Creature? { Creature.from_name(word) }
@@ -321,15 +242,4 @@ fn thing(word: Str) -> Thing? {
     "me" => :yourself
     else => :place(try Place.from_name(word))
   }
-}
-
-fn count(word: Str) -> Size? { Size.of(try word.parse_digits(10)) }
-
-// Reads 11, 11:05 or 11.05.
-fn minute_of_day(word: Str) -> Size? {
-  (hours, minutes) = word.cut(if word.has(':') { ':' } else { '.' })
-  if minutes is some(digits) and digits.size != 2 { return none }
-  hour = try count(hours)
-  minute = try count(minutes else "0")
-  if hour < 24 and minute < 60 { hour * 60 + minute } else { none }
 }
