@@ -1,7 +1,8 @@
 // Reads a typed line. A line is understood whole or not at all, so a slip never costs a turn.
 import ./cast { Creature, Place }
 import ./grid { Direction }
-import ./words { count, mention_of_pell, minute_of_day, usual_form }
+import ./sentence { Sentence }
+import ./words { count, minute_of_day }
 
 pub type Target = place(Place) | way(Direction) | here
 pub type Thing = creature(Creature) | place(Place) | ladder | corn | sky | yourself
@@ -47,45 +48,111 @@ pub type Query =
 
 pub type Command = order(Order) | query(Query) | hint | undo | again | new | quit
 
-// A line's first preposition. It tells TAKE THE LADDER TO THE BARN from TAKE THE LADDER IN THE
-// BARN, whose other words are the same.
-type Link = bare | toward | into | at
-
 pub fn parse(line: Str) -> Command? {
   lower = line.lower_ascii()
-  typed = (try words.split(lower)).map(word => "{word}")
-  command = try parse_words(typed)
+  sentence = try Sentence.of(lower)
+  if missing_place(sentence.main_words) is some(gap) { return :query(:unfinished(gap)) }
 
   // "Somewhere else" rules out one place and names no other, so the only answer is to ask where.
-  asks_where = command is :query(:unfinished(gap)) and gap != :whom_to_follow
-  if typed.any(word => word is "else" | "elsewhere") and not asks_where { return none }
-  command
-}
-
-fn parse_words(typed: [Text]) -> Command? {
-  link = typed.filter_map(word => preposition(word)).first() else :bare
-  owned = telling_words(typed)
-  said = owned.map(word => word[..])
-  if is_climbing(lead_up(typed, "ladder")) { return :query(:climb) }
-  if parse_order(said, link) is some(order) and is_meant(order, typed) { return :order(order) }
-  match said {
+  if sentence.says_elsewhere { return none }
+  if sentence.ladder == :foothold { return :query(:climb) }
+  if parse_order(sentence) is some(order) { return :order(order) }
+  match sentence.main_words {
     ["hint"] => :hint
     ["undo"] => :undo
     ["again"] => :again
     ["new"] | ["new", "game"] => :new
     ["quit"] => :quit
-    else => :query(try parse_query(said))
+    else => :query(try parse_query(sentence.main_words))
   }
 }
 
-fn parse_query(said: [Str]) -> Query? {
-  match said {
-    ["go"] => :unfinished(:where_to_go)
-    ["move" | "put", "ladder"] => :unfinished(:where_ladder)
-    ["trail" | "lay"] | ["scatter" | "lay" | "put", "trail"] => :unfinished(:where_trail)
+fn missing_place(main_words: [Str]) -> Gap? {
+  match main_words {
+    ["go"] => :where_to_go
+    ["move" | "put", "ladder"] => :where_ladder
+    ["trail" | "lay"] | ["scatter" | "lay" | "put", "trail"] => :where_trail
+    ["ask" | "move" | "talk", "astronomer", "stand" | "go" | "move"] => :where_to_stand
+    ["ask" | "move", "astronomer"] => :where_to_stand
+    else => none
+  }
+}
+
+// No sentence is an order of more than one kind.
+fn parse_order(sentence: Sentence) -> Order? {
+  order_to_wait(sentence)
+    else order_for_ladder(sentence)
+    else order_for_corn(sentence)
+    else order_for_pell(sentence)
+    else order_to_walk(sentence)
+}
+
+fn order_to_wait(sentence: Sentence) -> Order? {
+  link = sentence.link
+  match sentence.main_words {
+    ["wait" | "watch"] => :wait(5)
+    ["wait", "sky"] | ["wait", "until", "sky"] if link != :at => :wait_for_eclipse
+    ["wait", "until", time] | ["wait", "until", time, "am"] => :wait_until(try minute_of_day(time))
+    ["wait", number] | ["wait", number, "minutes"] if link is none => :wait(try count(number))
+    ["wait", number, "turns"] if link is none => :wait(try Size.of((try count(number)) * 5))
+    else => none
+  }
+}
+
+fn order_for_ladder(sentence: Sentence) -> Order? {
+  match sentence.main_words {
+    ["hold" | "steady", "ladder"] => :hold_ladder  // in any role, as in HOLD ON TO THE LADDER
+    _ if sentence.ladder != :object => none        // STAND BY THE LADDER mustn't move it.
+    ["take", "ladder"] | ["take", "up", "ladder"] | ["take", "ladder", "up" | "here"] =>
+      :take_ladder
+    ["drop", "ladder"] | ["put" | "take", "down", "ladder"] | ["put" | "take", "ladder", "down"] =>
+      :drop_ladder
+    ["raise" | "stand", "ladder"] | ["put" | "stand", "up", "ladder"] => :raise_ladder
+    ["put" | "stand", "ladder", "up"] => :raise_ladder
+    ["take", "ladder", to] if sentence.link != :at => :move_ladder(try target(to))
+    ["move" | "put" | "raise" | "stand", "ladder", to] => :move_ladder(try target(to))
+    ["put", "up", "ladder", to] | ["put", "ladder", "up", to] => :move_ladder(try target(to))
+    else => none
+  }
+}
+
+fn order_for_corn(sentence: Sentence) -> Order? {
+  match sentence.main_words {
+    ["scatter"] | ["scatter" | "lay" | "drop" | "put", "corn"] => :scatter
+    ["scatter" | "lay" | "drop" | "put", "corn", "here"] | ["put", "corn", "down"] => :scatter
+    ["scatter" | "lay" | "drop" | "put", "corn", to] if sentence.link != :toward =>
+      :scatter_at(try target(to))
+    ["scatter" | "lay" | "drop" | "put", "corn" | "trail", to] | ["trail", to] =>
+      :lay_trail(try target(to))
+    else => none
+  }
+}
+
+fn order_for_pell(sentence: Sentence) -> Order? {
+  // Neither MOVE TO PELL IN THE BARN nor ASK PELL FOR THE BUCKET sends him anywhere.
+  if sentence.pell != :object or sentence.asks_for is :thing | :thing_of_pells { return none }
+  match sentence.main_words {
+    ["ask" | "move", "astronomer", to] => :persuade(try target(to))
+    ["ask" | "talk", "astronomer", "stand" | "go" | "move" | "wait", to] =>
+      :persuade(try target(to))
+    ["astronomer", "stand" | "go" | "move" | "wait", to] => :persuade(try target(to))
+    else => none
+  }
+}
+
+fn order_to_walk(sentence: Sentence) -> Order? {
+  match sentence.main_words {
+    ["follow" | "watch" | "go", who] if creature(who) is some(leader) => :follow(leader)
+    ["move", to] if sentence.link is some(:toward | :into) or target(to) is some(:way(_)) =>
+      :go(try target(to))
+    ["go", to] | [to] => :go(try target(to))
+    else => none
+  }
+}
+
+fn parse_query(main_words: [Str]) -> Query? {
+  match main_words {
     ["follow"] => :unfinished(:whom_to_follow)
-    ["ask" | "move" | "talk", "astronomer", "stand" | "go" | "move"] => :unfinished(:where_to_stand)
-    ["ask" | "move", "astronomer"] => :unfinished(:where_to_stand)
     ["look"] | ["time"] | ["look", "here"] => :look
     ["look", "map"] | ["map"] | ["perches"] => :map
     ["look", "notes"] | ["notes"] => :notes
@@ -102,127 +169,6 @@ fn parse_query(said: [Str]) -> Query? {
     ["help"] => :help
     else => none
   }
-}
-
-fn parse_order(said: [Str], link: Link) -> Order? {
-  match said {
-    ["wait" | "watch"] => :wait(5)
-    ["wait", "sky"] | ["wait", "until", "sky"] if link != :at => :wait_for_eclipse
-    ["wait", "until", time] | ["wait", "until", time, "am"] => :wait_until(try minute_of_day(time))
-    ["wait", number] | ["wait", number, "minutes"] if link == :bare => :wait(try count(number))
-    ["wait", number, "turns"] if link == :bare => :wait(try Size.of((try count(number)) * 5))
-    ["take", "ladder"] | ["take", "up", "ladder"] | ["take", "ladder", "up" | "here"] =>
-      :take_ladder
-    ["drop", "ladder"] | ["put" | "take", "down", "ladder"] | ["put" | "take", "ladder", "down"] =>
-      :drop_ladder
-    ["raise" | "stand", "ladder"] | ["put" | "stand", "up", "ladder"] => :raise_ladder
-    ["put" | "stand", "ladder", "up"] => :raise_ladder
-    ["hold" | "steady", "ladder"] => :hold_ladder
-    ["take", "ladder", to] if link != :at => :move_ladder(try target(to))
-    ["move" | "put" | "raise" | "stand", "ladder", to] => :move_ladder(try target(to))
-    ["put", "up", "ladder", to] | ["put", "ladder", "up", to] => :move_ladder(try target(to))
-    ["scatter"] | ["scatter" | "lay" | "drop" | "put", "corn"] => :scatter
-    ["scatter" | "lay" | "drop" | "put", "corn", "here"] | ["put", "corn", "down"] => :scatter
-    ["scatter" | "lay" | "drop" | "put", "corn", to] if link != :toward =>
-      :scatter_at(try target(to))
-    ["scatter" | "lay" | "drop" | "put", "corn" | "trail", to] | ["trail", to] =>
-      :lay_trail(try target(to))
-    ["ask" | "move", "astronomer", to] if target(to) is some(post) => :persuade(post)
-    ["ask" | "talk", "astronomer", "stand" | "go" | "move" | "wait", to] =>
-      :persuade(try target(to))
-    ["astronomer", "stand" | "go" | "move" | "wait", to] => :persuade(try target(to))
-    ["follow" | "watch" | "go", who] if creature(who) is some(leader) => :follow(leader)
-    ["move", to] if link is :toward | :into or target(to) is some(:way(_)) => :go(try target(to))
-    ["go", to] | [to] => :go(try target(to))
-    else => none
-  }
-}
-
-// An order is matched without the line's small words, which may show that it says something else.
-fn is_meant(order: Order, typed: [Text]) -> Bool {
-  match order {
-    :take_ladder | :drop_ladder | :raise_ladder | :move_ladder(_) =>
-      not is_about_player(lead_up(typed, "ladder"))
-    :persuade(_) => not is_about_player(lead_up(typed, "astronomer")) and not asks_for_thing(typed)
-    else => true
-  }
-}
-
-// The words from the verb up to the noun, such as STAND BY THE. It's empty if there's no such noun.
-fn lead_up(typed: [Text], noun: Str) -> [Text] {
-  head = typed[..(typed.find_where(word => usual_form(word) == noun) else 0)]
-  head[(head.find_where(word => not is_small(word)) else head.size)..]
-}
-
-fn is_climbing(lead: [Text]) -> Bool {
-  lead.first() == "get" and lead.any(word => word is "on" | "onto" | "up")
-}
-
-fn is_about_player(lead: [Text]) -> Bool {
-  verb = lead.first() else return false
-  verb is "stay" | "come" or lead.any(word => places_player(verb, word))
-}
-
-// Whether the word says where the player is to be, as in GET DOWN THE LADDER, and isn't just part
-// of the verb, as in TAKE DOWN THE LADDER or TALK TO PELL.
-fn places_player(verb: Str, word: Str) -> Bool {
-  if usual_form(verb) is "ask" | "talk" { return false }
-  match word {
-    "up" | "down" => verb == "get"
-    "over" | "around" => verb is "get" | "stand" | "move" | "lean" | "drop"
-    else => word == "with" or preposition(word) is not none
-  }
-}
-
-// Only Dr Pell himself can be asked for, as in ASK FOR PELL TO STAND IN THE BARN.
-fn asks_for_thing(typed: [Text]) -> Bool {
-  at = typed.find_last_where(word => word == "for") else return false
-  mentions = typed[at..].filter_map(word => mention_of_pell(word))
-  mentions.has(:possessive) or not mentions.has(:name)
-}
-
-// Each word in its usual form, without the prepositions and the words that add nothing.
-fn telling_words(typed: [Text]) -> List<Text> {
-  var found = List<Text>()
-  for i, form in typed {
-    // Every place has a perch, but only the Henhouse has the top perch.
-    word = if form == "perch" and i > 0 and typed[i - 1] == "top" {
-      "henhouse"
-    } else {
-      usual_form(form)
-    }
-
-    if is_small(word) { continue }
-
-    // "A trail of corn" is one thing, and so are "Dr Pell", "the pear tree" and "the perch here".
-    if found.last() is some(last) {
-      if last == word and word is "astronomer" | "orchard" | "here" { continue }
-      if last == "trail" and word == "corn" { continue }
-      if last == "corn" and word == "trail" { _ = found.pop() }
-    }
-
-    found.push(word)
-  }
-
-  found
-}
-
-fn is_small(word: Str) -> Bool {
-  word.is_empty() or is_filler(word) or preposition(word) is not none
-}
-
-table preposition(word: Str) -> Link? {
-  "to" or "toward" or "towards"             => :toward
-  "into" or "onto"                          => :into
-  "in" or "at" or "on" or "by" or "against" => :at
-  else                                      => none
-}
-
-table is_filler(word: Str) -> Bool {
-  "the" or "a" or "an" or "some" or "my" or "please" or "of" or "handful" or "around" => true
-  "for" or "over" or "with" or "somewhere" or "else" or "elsewhere" => true
-  "top" or "milk" or "rowing" or "upturned" or "cab" => true
-  else => false
 }
 
 fn creature(word: Str) -> Creature? { Creature.from_name(word) }

@@ -38,7 +38,7 @@ fn divides(before: Str, gap: Str, after: Str) -> Bool {
   gap.has(',') and mention_of_pell(before) != :name and before != "please" and after != "please"
 }
 
-// A question mark by itself is short for HELP.
+// A question mark by itself is short for HELP. Other marks by themselves leave an empty word.
 fn without_marks(word: Str) -> Str {
   if word == "?" { word } else { word.trim_chars(marks) }
 }
@@ -55,7 +55,28 @@ pub table mention_of_pell(word: Str) -> Mention? {
   else                                       => none
 }
 
-pub fn usual_form(word: Str) -> Str {
+// A preposition that says where. It tells TAKE THE LADDER TO THE BARN from TAKE THE LADDER IN THE
+// BARN, whose other words are the same.
+pub type Link = toward | into | at
+
+// A particle only matters beside certain verbs or nouns, and a filler adds nothing.
+pub type SmallWord = link(Link) | particle | elsewhere | filler
+
+// Any other word is a main word, even if the game doesn't know it.
+pub table small_word(word: Str) -> SmallWord? {
+  "to" or "toward" or "towards"              => :link(:toward)
+  "into" or "onto"                           => :link(:into)
+  "in" or "at" or "on" or "by" or "against"  => :link(:at)
+  "for" or "with" or "over" or "around"      => :particle
+  "else" or "elsewhere"                      => :elsewhere
+  "the" or "a" or "an" or "some" or "my" or "of" => :filler
+  "please" or "handful" or "somewhere" or "" => :filler
+  "top" or "milk" or "rowing" or "upturned" or "cab" => :filler
+  else                                       => none
+}
+
+// The form of a main word that commands are matched by.
+pub fn usual_form(word: Str, previous: Str? = none) -> Str {
   match word {
     "n" => "north"
     "e" => "east"
@@ -88,6 +109,7 @@ pub fn usual_form(word: Str) -> Str {
     "scarecrow" => "garden"
     "tractor" | "tractor's" => "shed"
     "coop" => "henhouse"
+    "perch" if previous == "top" => "henhouse"  // Every place has a perch, but only one has that.
     "perch" => "here"
     "pear" | "tree" => "orchard"
     "weathervane" | "vane" => "barn"
