@@ -1,43 +1,6 @@
 // These tests ask the game itself, and type in what it says.
 import ./game { Game }
-
-fn game_after(lines: [Str], seed: Int = 1) -> Game {
-  var page = Page.new()
-  var game = Game.start(seed, edit page)
-  for line in lines { _ = reply(edit game, line) }
-  game
-}
-
-fn page_for(edit game: Game, line: Str) -> Page {
-  var page = Page.new()
-  _ = game.answer(line, edit page)
-  expect page.lines.all(row => row.size <= 79)
-  page
-}
-
-// The reply, with its lines and spacing run together.
-fn reply(edit game: Game, line: Str) -> Text {
-  page_for(edit game, line).lines.join(" ").words().list().join(" ")
-}
-
-// The times and commands that a reply lists.
-fn commands(edit game: Game, line: Str) -> List<(Text, Text)> {
-  page_for(edit game, line).lines.filter(row => row.starts_with("  ")).map(row => {
-    (time, some(typed)) = row.trim().cut(' ') else panic("a row has a time and a command")
-    ("{time}", "{typed.trim()}")
-  })
-}
-
-// Types in each command at its time, and returns the last reply.
-fn type_in(edit game: Game, plan: [(Text, Text)]) -> Text {
-  var last_reply = ""
-  for (time, typed) in plan {
-    expect reply(edit game, "look").starts_with("{time}. ")
-    last_reply = reply(edit game, typed)
-  }
-
-  last_reply
-}
+import ./player { commands, ladder_to_barn, new_game, reply, type_in }
 
 // Asks for ADVICE before each move, and returns the reply to the last move.
 fn follow_advice(edit game: Game) -> Text {
@@ -62,7 +25,7 @@ fn has_no_wait(plan: [(Text, Text)]) -> Bool {
 
 test "CHANCES gives no command, and ADVICE wins from nine" {
   set_time_limit(120s)
-  var game = game_after([])
+  var game = new_game(1)
   expect reply(edit game, "chances")
     == "This morning can still be won. The narrator has checked, and says no more."
   expect is_won_on("the weathervane", follow_advice(edit game))
@@ -73,7 +36,7 @@ test "CHANCES gives no command, and ADVICE wins from nine" {
 
 test "PLAN wins on a lower perch when it has to, and ADVICE gives only its first command" {
   set_time_limit(120s)
-  var game = game_after(["wait until 11:20"])
+  var game = new_game(1, after: ["wait until 11:20"])
   expect reply(edit game, "plan")
     == "Here is a way from where you are. Maureen wakes on Dr Pell's hat, in charge. "
       + "11:20 lay trail to henhouse 11:25 wait until 11:30"
@@ -84,7 +47,7 @@ test "PLAN wins on a lower perch when it has to, and ADVICE gives only its first
 
 test "the weathervane comes first, however much work it is" {
   set_time_limit(120s)
-  var game = game_after(["wait until 11:00"])
+  var game = new_game(1, after: ["wait until 11:00"])
   expect reply(edit game, "plan").contains("Maureen wakes on the weathervane,")
   plan = commands(edit game, "plan")
   expect plan.size == 6 and has_no_wait(plan)
@@ -93,13 +56,8 @@ test "the weathervane comes first, however much work it is" {
 
 test "from 11:00 the way is the least work, even if the solution would still do" {
   set_time_limit(120s)
-  var game = game_after([
-    "go to dairy",
-    "take ladder",
-    "go to barn",
-    "ask pell to stand in orchard",
-    "wait until 11:15",
-  ])
+  var game =
+    new_game(1, after: ladder_to_barn + ["ask pell to stand in orchard", "wait until 11:15"])
   plan = commands(edit game, "plan")
   expect plan.size == 3 and plan.count(((_, typed)) => typed.starts_with("wait")) == 1
   expect plan.any(((_, typed)) => typed == "raise ladder")
@@ -111,7 +69,7 @@ const corn_wasted: List<Str> = ["wait until 9:30"] + List.filled(6, "scatter cor
 
 test "a morning isn't called lost before 11:00" {
   set_time_limit(120s)
-  var game = game_after(corn_wasted)
+  var game = new_game(1, after: corn_wasted)
   for question in ["chances", "advice", "plan"] {
     said = reply(edit game, question)
     expect said.starts_with("The narrator can't see a way yet") and not said.contains("lost")
@@ -144,7 +102,7 @@ test "a morning isn't called lost before 11:00" {
 
 test "asking leaves the notes, the hints and UNDO as they were" {
   set_time_limit(120s)
-  var game = game_after(["go to dairy"])
+  var game = new_game(1, after: ["go to dairy"])
   before = game
   notes = reply(edit game, "notes")
   plan = reply(edit game, "plan")
@@ -162,7 +120,7 @@ fn lost_until(retreat: Str) -> Text {
 
 test "a long wait is one UNDO" {
   set_time_limit(120s)
-  var game = game_after(["wait until 11:25"])
+  var game = new_game(1, after: ["wait until 11:25"])
   for question in ["chances", "advice", "plan"] {
     expect reply(edit game, question) == lost_until("1 UNDO will take you back to 9:00")
   }
@@ -170,7 +128,8 @@ test "a long wait is one UNDO" {
 
 test "after a loss, the count of UNDOs leads to the move that lost it" {
   set_time_limit(120s)
-  var game = game_after(["go to dairy", "move ladder to barn", "wait until 11:15", "wait", "wait"])
+  var game =
+    new_game(1, after: ["go to dairy", "move ladder to barn", "wait until 11:15", "wait", "wait"])
   expect reply(edit game, "wait").contains("Philippa is in charge.")
   for question in ["chances", "advice", "plan"] {
     expect reply(edit game, question) == lost_until("3 UNDOs will take you back to 11:15")
@@ -185,7 +144,7 @@ test "after a loss, the count of UNDOs leads to the move that lost it" {
 
 test "only this morning's UNDOs are counted, whatever was dropped or brought back" {
   set_time_limit(120s)
-  var game = game_after(["north", "wait", "again", "wait until 11:20", "wait"])
+  var game = new_game(1, after: ["north", "wait", "again", "wait until 11:20", "wait"])
   expected = lost_until("1 UNDO will take you back to 11:20")
   expect reply(edit game, "chances") == expected
   for line in [each("again", "new"), "wait", "undo", "undo"] { _ = reply(edit game, line) }
@@ -194,7 +153,7 @@ test "only this morning's UNDOs are counted, whatever was dropped or brought bac
 
 test "a morning that's started over can be won again" {
   set_time_limit(120s)
-  var game = game_after(["WAIT", "WAIT", "WAIT", "AGAIN"])
+  var game = new_game(1, after: ["WAIT", "WAIT", "WAIT", "AGAIN"])
   expect reply(edit game, "CHANCES")
     == "This morning can still be won. The narrator has checked, and says no more."
 }
@@ -210,7 +169,7 @@ const goat_is_coming: List<Str> = [
 
 test "a morning that only holding the ladder can win isn't called lost" {
   set_time_limit(120s)
-  var game = game_after(goat_is_coming, 360)
+  var game = new_game(360, after: goat_is_coming)
   expect reply(edit game, "chances").starts_with("This morning can still be won.")
   plan = commands(edit game, "plan")
   expect plan.last() == ("11:25", "hold ladder")
@@ -225,16 +184,13 @@ test "a morning that only holding the ladder can win isn't called lost" {
 
 test "PLAN holds the ladder if that's the least work, with a command for each turn" {
   set_time_limit(120s)
-  var game = game_after(
-    [
-      "go to henhouse",
-      "take ladder",
-      "go to barn",
-      "ask pell to stand in dairy",
-      "wait until 11:05",
-    ],
-    23,
-  )
+  var game = new_game(23, after: [
+    "go to henhouse",
+    "take ladder",
+    "go to barn",
+    "ask pell to stand in dairy",
+    "wait until 11:05",
+  ])
   expect reply(edit game, "plan")
     .ends_with("11:05 wait until 11:15 11:15 raise ladder 11:20 hold ladder 11:25 hold ladder")
   expect is_won_on("the weathervane", type_in(edit game, commands(edit game, "plan")))
@@ -270,7 +226,7 @@ test "whatever was done, the UNDOs lead to the latest way, and it wins" (moves: 
   set_time_limit(120s)
 
   // Spending most of the corn makes mornings that are lost, and that are quick to search.
-  var game = game_after(List.filled(4, "scatter corn"[..]) + moves.map(move => move.text), 98)
+  var game = new_game(after: List.filled(4, "scatter corn"[..]) + moves.map(move => move.text))
   before = game
   said = reply(edit game, "chances")
   expect game == before
@@ -291,7 +247,7 @@ test "whatever was done, the UNDOs lead to the latest way, and it wins" (moves: 
 }
 
 test "HELP lists all three" {
-  var game = game_after([], 98)
+  var game = new_game()
   expect reply(edit game, "help").contains(
     "chances, can i win whether this morning can still be won advice, what now the next thing to "
       + "type plan everything to type,"
@@ -299,7 +255,7 @@ test "HELP lists all three" {
 }
 
 test "the prompt mentions CHANCES after a loss, and not after a win" {
-  var game = game_after([], 98)
+  var game = new_game()
   prompt = "(AGAIN for the same farmyard, NEW for another, or UNDO, HINT or QUIT."
   expect reply(edit game, "wait until 11:30")
     .ends_with("{prompt} CHANCES will say how far to go back.)")
@@ -308,7 +264,7 @@ test "the prompt mentions CHANCES after a loss, and not after a win" {
 }
 
 test "SOLUTION mentions PLAN after nine and before the eclipse, and is otherwise the same" {
-  var game = game_after([], 98)
+  var game = new_game()
   at_nine = reply(edit game, "solution")
   expect not at_nine.contains("PLAN")
   (time, is_offered) = each(("9:05", true), ("11:25", true), ("11:30", false))

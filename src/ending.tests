@@ -1,6 +1,6 @@
 import ./cast { Creature, Perch }
 import ./errand { Errand }
-import ./fixtures { drawn, farm_won_on_the_hat, sample_farm }
+import ./fixtures { drawn, farm_won_on_the_hat, sample_farm, text_of }
 import ./puzzle { Puzzle }
 import ./yard { Ladder }
 
@@ -8,7 +8,7 @@ fn ending_of(farm: Farm, plan: [Errand], outrages: Int = 0) -> Text {
   var now = Morning.new(farm), page = Page.new()
   for errand in plan { errand.run(farm, edit now) }
   tell(edit page, farm, now, outrages)
-  page.lines.join(" ").words().list().join(" ")
+  text_of(page)
 }
 
 test "the heavens get one sentence, and then it's back to the poultry" {
@@ -73,7 +73,7 @@ test "from any yard, the hens are listed by height, and Maureen wins just if she
   var now = start, page = Page.new()
   while not now.is_over() { _ = now.act(farm, :wait) }
   tell(edit page, farm, now, 0)
-  text = page.lines.join(" ").words().list().join(" ")
+  text = text_of(page)
   berths = morning.berths(farm, now.yard)
   for berth in berths {
     rank = 1 + berths.count(other => other.feet() > berth.feet())

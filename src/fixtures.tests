@@ -1,7 +1,11 @@
-// Farms for the other modules' tests.
+// Farms for the other modules' tests, and a page as they read it.
 import random
 import ./cast { Creature }
 import ./farm { Farm }
+import ./page { Page }
+
+// The page's words, with its lines and spacing run together.
+pub fn text_of(page: Page) -> Text { page.lines.join(" ").words().list().join(" ") }
 
 pub fn drawn(seed: Int) -> Farm {
   var rng = random.new(seed)

@@ -1,4 +1,4 @@
-import ./fixtures { drawn, sample_farm }
+import ./fixtures { drawn, sample_farm, text_of }
 
 // How the last of these actions is told.
 fn told(actions: [Action]) -> Text {
@@ -53,7 +53,7 @@ fn waited(turns: Int) -> Morning {
 fn surveyed(farm: Farm, now: Morning) -> Text {
   var page = Page.new()
   survey(edit page, farm, now)
-  page.lines.join(" ").words().list().join(" ")
+  text_of(page)
 }
 
 // The creatures that a text names, other than in the set phrases that say nothing of where they

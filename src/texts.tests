@@ -1,12 +1,12 @@
 import ./cast { Creature, Hen }
 import ./farm { Farm }
-import ./fixtures { drawn }
+import ./fixtures { drawn, text_of }
 import ./yard { Yard }
 
 fn rules_text() -> Text {
   var page = Page.new()
   rules(edit page)
-  page.lines.join(" ").words().list().join(" ")
+  text_of(page)
 }
 
 // If one of these changes, so must `habits` or `bedtime`, which the game is proved to follow.
