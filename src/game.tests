@@ -1,11 +1,13 @@
 import ./cast { Creature, Perch, Place }
-import ./grid { Square }
+import ./farm { Farm }
 import ./player {
   clock_of, is_baffled, ladder_to_barn, new_game, replies, reply, solve, would_reply,
 }
 
-// Other files' tests can't see inside a Game, except by this.
+// Other files' tests can't see inside a Game, except by these.
 pub fn morning_of(game: Game) -> Morning { game.now() }
+pub fn farm_of(game: Game) -> Farm { game.puzzle.farm }
+pub fn scenes_of(game: Game) -> List<Scene> { game.scenes }
 
 test "looking, asking, mistyping and being refused take no time" {
   var game = new_game()
@@ -28,51 +30,6 @@ test "looking, asking, mistyping and being refused take no time" {
   )
   expect not reply(edit game, line).is_empty()
   expect game.now().turn == 0
-}
-
-test "a wait is rounded up to a whole turn, and never outlasts the eclipse" {
-  var game = new_game()
-  expect reply(edit game, "wait 7").contains("9:10.")
-  expect reply(edit game, "wait until 10").contains("10:00.")
-  expect reply(edit game, "wait until 9:30") == "That has been and gone. It is 10:00."
-  expect reply(edit game, "wait 9999999999 turns").contains("announces Wednesday")
-  expect game.now().turn == 30
-}
-
-test "a walk to a far place is told a step at a time" {
-  var game = new_game()
-  _ = reply(edit game, "north")
-  expect reply(edit game, "north").contains("fence")
-  text = reply(edit game, "go to {game.puzzle.farm.place(8).name}")
-  expect text.contains("9:10. You walk east") and text.contains("9:20. You walk south")
-}
-
-// In farmyard 98, the Barn is north of the Yard, where the player and Dr Pell begin.
-test "a direction for Dr Pell is taken from where he is, and 'here' is where you are" {
-  var game = new_game()
-  (line, post) = each(
-    ("ask pell to go east", 2),
-    ("ask pell to go south", 4),
-    ("ask pell to go west", 0),
-    ("pell, come here", 4),
-    ("ask pell to stand in the shed", 5),
-  )
-  _ = reply(edit game, line)
-  expect game.now().yard.post == post
-}
-
-test "Dr Pell won't be sent through the fence, even if your own way is clear" {
-  var game = new_game()
-  expect reply(edit game, "ask pell to go north").contains("fence") and game.now().turn == 0
-}
-
-test "following someone keeps them in sight" {
-  var game = new_game()
-  _ = reply(edit game, "go to barn")
-  for _ in 0..6 {
-    expect not reply(edit game, "follow pell").contains("only follow")
-    expect game.now().sees(game.now().yard.at(:astronomer))
-  }
 }
 
 test "undo takes back a whole command, even the eclipse" {
@@ -484,20 +441,6 @@ test "an hour's wait teaches as much as twelve short ones" {
   expect reply(edit long, "notes") == reply(edit short, "notes")
 }
 
-test "a wait for now, or for no time, takes none" {
-  var game = new_game()
-  expect reply(edit game, each("wait until 9", "wait 0")) == "That is already the case."
-  expect game.now().turn == 0
-}
-
-test "a short wait is told turn by turn, a long one briefly, and both end with who's about" {
-  var game = new_game()
-  short = reply(edit game, "wait 20")
-  expect ["9:05. ", "9:10. ", "9:15. ", "9:20. ", "Here, Yard:"].all(part => short.contains(part))
-  long = reply(edit game, "wait 25")
-  expect long.starts_with("9:45. ") and long.contains("Here, Yard:")
-}
-
 // A game in which the player has fetched the ladder.
 fn game_with_ladder() -> Game {
   var game = new_game()
@@ -542,48 +485,6 @@ test "wherever you are, the perch is that place's" {
   _ = reply(edit game, "{each("raise the ladder to", "scatter corn on")} {name}")
   expect game.scenes.last()?.action is some(:raise_ladder | :scatter)
   expect game.now().you == game.puzzle.farm.square(place)
-}
-
-test "a handful that's dropped somewhere else is one handful, and not a trail" {
-  var game = new_game()
-  _ = reply(edit game, "drop a handful of corn in the {game.puzzle.farm.place(8).name}")
-  expect game.now().you == 8 and game.now().handfuls == 5
-}
-
-// Where the player has dropped corn this morning, a handful at a time.
-fn Game.handfuls_dropped(self) -> List<Square> {
-  @scenes.filter_map(scene => {
-    if scene.after.handfuls < scene.before.handfuls { scene.after.you } else { none }
-  })
-}
-
-test "corn goes just where it's put, and a trail in every place on the way" {
-  from: Square = each(0..grid.square_count)
-  var start = new_game()
-  _ = reply(edit start, "go to {start.puzzle.farm.place(from).name}")
-  for to in 0..grid.square_count {
-    place = start.puzzle.farm.place(to)
-    for verb in ["scatter", "drop", "put", "throw", "lay"] {
-      for link in ["in", "into", "at", "on", "by"] {
-        var game = copy start
-        _ = reply(edit game, "{verb} a handful of corn {link} the {place.title}")
-        expect game.handfuls_dropped() == [to]
-      }
-    }
-
-    for words in ["lay a trail to", "lay a trail of corn into", "scatter corn toward"] {
-      var game = copy start
-      _ = reply(edit game, "{words} the {place.title}")
-      dropped = game.handfuls_dropped()
-      expect dropped.size == max(grid.distance(from, to), 1) and dropped.last() == to
-    }
-  }
-}
-
-test "a time that passed a minute ago has passed" {
-  var game = new_game()
-  _ = reply(edit game, "wait until 10")
-  expect reply(edit game, "wait until 9:59") == "That has been and gone. It is 10:00."
 }
 
 test "Dr Pell isn't said to set off for the Barn when he's in it" {
@@ -847,21 +748,6 @@ test "somewhere else isn't here" {
   expect reply(edit game, "PERSUADE THE ASTRONOMER TO STAND SOMEWHERE ELSE").contains("know where")
 }
 
-test "11 AM is a time to wait until, and not a number of minutes" {
-  set_time_limit(120s)
-  game = new_game(1)
-  for line in ["WAIT FOR 11 AM", "WAIT 11 AM", "WAIT FOR 11:00"] { expect is_baffled(game, line) }
-  for (line, time) in [
-    ("WAIT UNTIL 11 AM", "11:00"),
-    ("WAIT FOR 11 MINUTES", "9:15"),
-    ("WAIT FOR THE ECLIPSE", "11:30"),
-  ] {
-    var later = copy game
-    _ = reply(edit later, line)
-    expect clock_of(later) == time
-  }
-}
-
 test "a blank line gets no reply, a lone mark isn't understood, and neither is a step" {
   set_time_limit(120s)
   var game = new_game(1), page = Page.new()
@@ -928,16 +814,6 @@ test "the ladder can't be dropped, taken or raised if it is already" {
   expect clock_of(game) == "9:10"
   expect replies(edit fresh, ["RAISE LADDER", "RAISE LADDER"])[1]
     == "The ladder is up already. Enjoy it while it lasts."
-}
-
-test "a trail or a handful is refused without the corn for it" {
-  set_time_limit(120s)
-  var game = new_game(1, after: List.filled(5, "SCATTER CORN"[..]))
-  expect reply(edit game, "LAY TRAIL TO ORCHARD")
-    == "That would take more corn than you have, which is 1 handful."
-  expect replies(edit game, ["SCATTER CORN", "SCATTER CORN"])[1]
-    == "You are out of corn. Denise knew before you did."
-  expect clock_of(game) == "9:30"
 }
 
 test "looking, asking and mistyping leave the hints where they are" {
