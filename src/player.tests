@@ -1,6 +1,7 @@
 // How tests play the game: by typing lines, and reading the replies.
+import ./cast { Creature }
 import ./fixtures { text_of }
-import ./game { Game, morning_of }
+import ./game { Game, morning_of, scenes_of }
 import ./morning
 import ./page { Page }
 
@@ -16,6 +17,18 @@ pub fn new_game(seed: Int = 98, after: [Str] = []) -> Game {
 pub const ladder_to_barn: List<Str> = ["go to dairy", "take ladder", "go to barn"]
 
 pub fn clock_of(game: Game) -> Text { morning.clock(morning_of(game).turn) }
+
+pub fn is_ladder_up_here(game: Game) -> Bool {
+  now = morning_of(game)
+  now.yard.ladder == :standing(now.you)
+}
+
+// Who has eaten corn this morning, a meal at a time.
+pub fn eaters(game: Game) -> List<Creature> {
+  scenes_of(game)
+    .flat_map(scene => scene.events)
+    .filter_map(event => if event is :ate(who, _) { who } else { none })
+}
 
 fn page_for(edit game: Game, line: Str) -> Page {
   var page = Page.new()
