@@ -6,6 +6,7 @@ import ./player { clock_of, eaters, ladder_to_barn, new_game, replies, reply, so
 pub fn morning_of(game: Game) -> Morning { game.now() }
 pub fn farm_of(game: Game) -> Farm { game.puzzle.farm }
 pub fn scenes_of(game: Game) -> List<Scene> { game.scenes }
+pub fn notebook_of(game: Game) -> Notebook { game.notebook }
 
 test "looking, asking, mistyping and being refused take no time" {
   var game = new_game()
@@ -198,36 +199,6 @@ test "help says that undo brings a dropped morning back" {
     .contains("undo take back your last move, or bring back the morning that AGAIN or NEW dropped")
 }
 
-test "undo and again take back the sightings, but not the rounds that were learned" {
-  var game = new_game()
-  at_nine = reply(edit game, "notes")
-  _ = reply(edit game, "wait 60")
-  (sightings, some(rounds)) =
-    reply(edit game, "notes").cut_text("Their rounds") else panic("no rounds")
-  expect sightings.contains("9:00 ") and sightings.contains("10:00 ")
-  expect not at_nine.ends_with(rounds)
-
-  _ = reply(edit game, each("undo", "again"))
-  notes = reply(edit game, "notes")
-  expect notes.contains("9:00 ") and not notes.contains("9:05") and notes.ends_with(rounds)
-}
-
-test "typing in the solution wins" (seed: Int) {
-  set_time_limit(120s)
-  var game = new_game(seed)
-  last_reply = solve(edit game)
-  expect last_reply.contains("1. Maureen the weathervane") and last_reply.contains("You have won.")
-}
-
-test "each hint gives away more, and takes no time" {
-  var game = new_game()
-  expect reply(edit game, "hint").contains("ladder up at the Barn")
-  expect reply(edit game, "hint").contains("Dr Pell sent to the ")
-  expect reply(edit game, "hint").contains("raise the ladder when it's 11:")
-  expect reply(edit game, "hint").contains("SOLUTION")
-  expect game.now().turn == 0
-}
-
 table Line | text: Str {
   north    | "n"
   east     | "e"
@@ -414,25 +385,6 @@ test "the goat isn't convicted for what was taken back" {
   expect not eaters(game).is_empty()
 }
 
-test "the notes learn from the opening, and from each turn as it ends" {
-  var game = new_game(), notebook = Notebook.new()
-  for line in ["north", "wait", "east", "south"] {
-    notebook.observe(game.puzzle.farm, game.now())
-    expect game.notebook == notebook
-    _ = reply(edit game, line)
-  }
-}
-
-test "an hour's wait teaches as much as twelve short ones" {
-  set_time_limit(120s)
-  var long = new_game(1)
-  var short = copy long
-  _ = reply(edit long, "wait until 10:00")
-  for _ in 0..12 { _ = reply(edit short, "wait") }
-  expect reply(edit long, "notes").contains("The goat ?, Henhouse, Yard, Dairy, ?, Shed Dr Pell")
-  expect reply(edit long, "notes") == reply(edit short, "notes")
-}
-
 test "Dr Pell's hat can be examined" {
   var game = new_game()
   expect reply(edit game, "examine Dr Pell's hat").contains("6 feet up")
@@ -454,16 +406,6 @@ test "Dr Pell isn't said to set off for the Barn when he's in it" {
   expect not said.contains("toward the Barn")
 }
 
-test "RULES and the hint own up that Philippa makes up lost time" {
-  var fed = new_game(), idle = new_game()
-  _ = reply(edit fed, "scatter corn")
-  expect fed.now().yard.at(:philippa) == fed.now().you
-  _ = reply(edit fed, "wait until 10")
-  _ = reply(edit idle, "wait until 10")
-  expect fed.now().yard.at(:philippa) == idle.now().yard.at(:philippa)
-  expect reply(edit fed, each("rules", "hint")).contains("Philippa")
-}
-
 test "EXAMINE owns up that Prudence forgets the telescope at bedtime" {
   set_time_limit(120s)
   var game = new_game(13)
@@ -472,42 +414,6 @@ test "EXAMINE owns up that Prudence forgets the telescope at bedtime" {
     .contains("feels vindicated, runs to the Paddock and walks up Dr Pell to his hat.")
   expect game.now().yard.has_telescope_at(game.puzzle.farm.square(:paddock))
   expect reply(edit game, "examine prudence").contains("bedtime")
-}
-
-// The corn brings Philippa into the Yard, from where she cuts a corner to get back to the rooster.
-fn after_following_philippa(seed: Int) -> Game {
-  var game = new_game(seed)
-  _ = reply(edit game, "scatter corn")
-  for _ in 0..7 { _ = reply(edit game, "follow philippa") }
-  game
-}
-
-test "the notes learn Philippa's stops after she cuts a corner, but not the corner" {
-  set_time_limit(120s)
-  (seed, round) = each(
-    (1, "Dairy, ?, Barn, Paddock, Henhouse, Garden, Shed, Pond"),
-    (3, "Shed, ?, Barn, Henhouse, Paddock, Garden, Dairy, Orchard"),
-  )
-  var game = after_following_philippa(seed)
-  expect reply(edit game, "notes").contains("Philippa {round} The rooster")
-  expect reply(edit game, "examine philippa").ends_with("Round: {round}.")
-  expect replies(edit game, ["again", "notes"])[1].contains("Philippa {round} The rooster")
-}
-
-test "following Philippa also fills in the table, and the rounds of whoever you pass" {
-  set_time_limit(120s)
-  var game = after_following_philippa(1)
-  notes = reply(edit game, "notes")
-  for part in [
-    "9:05 Yard - Yard Yard Yard Barn Henhouse Yard 9:10 - - - - Barn Paddock Yard Barn 9:15",
-    "9:35 - - - Pond Pond Dairy - - 9:40 - Dairy - Dairy Dairy Orchard Yard - Their rounds",
-    "Maureen Henhouse, Paddock, Henhouse, Garden Augusta Dairy, ?, ?, ? Denise",
-    "Denise Henhouse, ?, Henhouse, ? Prudence Shed, Pond, Dairy, ? Philippa",
-    "The rooster Orchard, Barn, Paddock, Henhouse, Garden, Shed, Pond, Dairy The goat",
-    "The goat Garden, Henhouse, Yard, ?, ?, Shed Dr Pell Barn, Yard",
-  ] {
-    expect notes.contains(part)
-  }
 }
 
 test "a hen can be talked to but not handled, and neither takes any time" {
@@ -527,11 +433,4 @@ test "you, the corn and the ladder can be examined" {
   expect reply(edit game, "X ME") == "A kingmaker, in wellingtons."
   expect reply(edit game, "X CORN").ends_with("You have 6 handfuls.")
   expect reply(edit game, "X LADDER").ends_with("The ladder is lying in the Dairy.")
-}
-
-test "looking, asking and mistyping leave the hints where they are" {
-  set_time_limit(120s)
-  var game = new_game(1, after: ["HINT", "MAP", "NOTES", "SOLUTION", "FROBNICATE"])
-  expect reply(edit game, "HINT")
-    == "There's a way to win here with Dr Pell sent to the Orchard. (HINT again for more.)"
 }

@@ -1,7 +1,9 @@
 import ./command { Order }
 import ./fixtures { sample_farm }
+import ./game { morning_of }
 import ./grid { Direction, Square }
 import ./morning { Turn }
+import ./player { new_game, reply, solve }
 
 test "the hints give what the plan does, at the time on the clock when it's typed" {
   // These seeds are found quickly, and their plans have no, one and two handfuls before the ladder.
@@ -57,4 +59,37 @@ test read_back {
   :once(:take_ladder)  => :take_ladder
   :once(:drop_ladder)  => :drop_ladder
   :once(:raise_ladder) => :raise_ladder
+}
+
+test "each hint gives away more, and takes no time" {
+  var game = new_game()
+  expect reply(edit game, "hint").contains("ladder up at the Barn")
+  expect reply(edit game, "hint").contains("Dr Pell sent to the ")
+  expect reply(edit game, "hint").contains("raise the ladder when it's 11:")
+  expect reply(edit game, "hint").contains("SOLUTION")
+  expect morning_of(game).turn == 0
+}
+
+test "looking, asking and mistyping leave the hints where they are" {
+  set_time_limit(120s)
+  var game = new_game(1, after: ["HINT", "MAP", "NOTES", "SOLUTION", "FROBNICATE"])
+  expect reply(edit game, "HINT")
+    == "There's a way to win here with Dr Pell sent to the Orchard. (HINT again for more.)"
+}
+
+test "RULES and the hint own up that Philippa makes up lost time" {
+  var fed = new_game(), idle = new_game()
+  _ = reply(edit fed, "scatter corn")
+  expect morning_of(fed).yard.at(:philippa) == morning_of(fed).you
+  _ = reply(edit fed, "wait until 10")
+  _ = reply(edit idle, "wait until 10")
+  expect morning_of(fed).yard.at(:philippa) == morning_of(idle).yard.at(:philippa)
+  expect reply(edit fed, each("rules", "hint")).contains("Philippa")
+}
+
+test "typing in the solution wins" (seed: Int) {
+  set_time_limit(120s)
+  var game = new_game(seed)
+  last_reply = solve(edit game)
+  expect last_reply.contains("1. Maureen the weathervane") and last_reply.contains("You have won.")
 }
