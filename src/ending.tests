@@ -1,6 +1,7 @@
 import ./cast { Creature, Perch }
 import ./errand { Errand }
 import ./fixtures { drawn, farm_won_on_the_hat, sample_farm, text_of }
+import ./player { eaters, new_game, reply, solve }
 import ./puzzle { Puzzle }
 import ./yard { Ladder }
 
@@ -112,4 +113,29 @@ test "a loss says whether it was the ladder or Maureen that was missing from the
   var yard = Yard { ..Yard.new(sample_farm()), ladder }
   yard.walkers[Int(Creature.maureen)].at = maureen
   expect post_mortem(sample_farm(), yard).contains(reason)
+}
+
+test "the heavens are kept for their one sentence, even if you ask" {
+  var game = new_game()
+  expect reply(edit game, "x sun") == "The narrator has one sentence for that, and is saving it."
+  text = reply(edit game, "wait until 11:30")
+  (before, some(after)) = text.cut_text(heavens.replace("\n", " ")) else panic("no eclipse")
+  expect ["sun", "moon", "star", "sky"].all(word => not before.contains(word))
+  expect after.starts_with(" Anyway, the hens.") and not after.contains("moon")
+  expect reply(edit game, "x sun") == "That has been covered."
+}
+
+test "the goat is convicted for his own meals, and not for the hens'" {
+  var game = new_game(146)
+  expect solve(edit game).contains("The goat, convicted on 2 counts,")
+  expect eaters(game) == [:denise, :maureen, :goat, :goat]
+}
+
+test "the goat isn't convicted for what was taken back" {
+  var game = new_game()
+  for _ in 0..6 { _ = reply(edit game, "scatter corn") }
+  expect eaters(game).has(:goat)
+  _ = reply(edit game, "again")
+  expect solve(edit game).contains("The goat, against whom nothing can be proved,")
+  expect not eaters(game).is_empty()
 }

@@ -1,5 +1,8 @@
+import ./cast { Perch }
 import ./fixtures { drawn, sample_farm }
+import ./game { farm_of, morning_of }
 import ./morning { Action }
+import ./player { clock_of, new_game, replies, reply }
 
 fn at_nine(thing: Thing) -> Text {
   describe(sample_farm(), Morning.new(sample_farm()), Notebook.new(), thing)
@@ -120,4 +123,45 @@ test "the inventory and the map follow the ladder" {
     expect inventory(farm, now) == "You have 6 handfuls of corn. {sentence}"
     expect box(farm, now, now.you)[2] == marks and box(farm, now, 4)[2] == ""
   }
+}
+
+test "you, the corn and the ladder can be examined" {
+  set_time_limit(120s)
+  var game = new_game(1)
+  expect reply(edit game, "X ME") == "A kingmaker, in wellingtons."
+  expect reply(edit game, "X CORN").ends_with("You have 6 handfuls.")
+  expect reply(edit game, "X LADDER").ends_with("The ladder is lying in the Dairy.")
+}
+
+test "Dr Pell's hat can be examined" {
+  var game = new_game()
+  expect reply(edit game, "examine Dr Pell's hat").contains("6 feet up")
+}
+
+test "every perch can be examined by the name that the game gives it" {
+  perch = each(Perch.all)
+  var game = new_game()
+  expect reply(edit game, "examine {perch.title}")
+    .contains("{perch.feet.with_noun("foot", "feet")} up")
+}
+
+test "EXAMINE owns up that Prudence forgets the telescope at bedtime" {
+  set_time_limit(120s)
+  var game = new_game(13)
+  _ = reply(edit game, "ask pell to stand in the paddock")
+  expect reply(edit game, "wait until 11:30")
+    .contains("feels vindicated, runs to the Paddock and walks up Dr Pell to his hat.")
+  expect morning_of(game).yard.has_telescope_at(farm_of(game).square(:paddock))
+  expect reply(edit game, "examine prudence").contains("bedtime")
+}
+
+test "a hen can be talked to but not handled, and neither takes any time" {
+  set_time_limit(120s)
+  var game = new_game(1)
+  expect replies(edit game, ["TALK TO MAUREEN", "TAKE MAUREEN", "SHOVE DENISE"]) == [
+    "Maureen looks behind her to see who you're talking to.",
+    "A hen who is put somewhere has only been put there. She has to go by herself.",
+    "That would be a coup. This is to be done constitutionally, with corn.",
+  ]
+  expect clock_of(game) == "9:00"
 }

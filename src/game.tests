@@ -1,6 +1,5 @@
-import ./cast { Creature, Perch, Place }
 import ./farm { Farm }
-import ./player { clock_of, eaters, ladder_to_barn, new_game, replies, reply, solve }
+import ./player { eaters, ladder_to_barn, new_game, replies, reply, solve }
 
 // Other files' tests can't see inside a Game, except by these.
 pub fn morning_of(game: Game) -> Morning { game.now() }
@@ -331,35 +330,6 @@ test "after the eclipse, no order changes anything" {
   expect reply(edit game, "look").starts_with("It is Wednesday")
 }
 
-test "the light thins on time, however the morning is spent" {
-  // A long wait is told briefly, and a short one or a walk in full.
-  lines: List<Str> = each(["wait until 11:30"], ["wait"], ["wait 20"], ["north", "south"])
-  var game = new_game(), page = Page.new()
-  for i in 0..30 { _ = game.answer(lines[i % lines.size], edit page) }
-  paragraphs = page.lines.join("\n").split_text("\n\n").map(each => each.replace("\n", " "))
-  for (time, change) in [
-    ("10:10. ", "The light is a little thinner"),
-    ("10:30. ", "An hour to go."),
-    ("10:45. ", "It is getting cool."),
-    ("11:00. ", "Half an hour to go."),
-    ("11:10. ", "The bees knock off."),
-    ("11:20. ", "Ten minutes."),
-    ("11:25. ", "Five minutes."),
-  ] {
-    expect paragraphs.filter(each => each.contains(change)) is [told] and told.starts_with(time)
-  }
-}
-
-test "the heavens are kept for their one sentence, even if you ask" {
-  var game = new_game()
-  expect reply(edit game, "x sun") == "The narrator has one sentence for that, and is saving it."
-  text = reply(edit game, "wait until 11:30")
-  (before, some(after)) = text.cut_text(ending.heavens.replace("\n", " ")) else panic("no eclipse")
-  expect ["sun", "moon", "star", "sky"].all(word => not before.contains(word))
-  expect after.starts_with(" Anyway, the hens.") and not after.contains("moon")
-  expect reply(edit game, "x sun") == "That has been covered."
-}
-
 test is_outrage {
   :ate(:goat, 0)                 => true
   :felled_ladder(:goat, 0)       => true
@@ -368,69 +338,4 @@ test is_outrage {
   :ate(:denise, 0)               => false
   :ate(:rooster, 0)              => false
   :felled_ladder(:astronomer, 0) => false
-}
-
-test "the goat is convicted for his own meals, and not for the hens'" {
-  var game = new_game(146)
-  expect solve(edit game).contains("The goat, convicted on 2 counts,")
-  expect eaters(game) == [:denise, :maureen, :goat, :goat]
-}
-
-test "the goat isn't convicted for what was taken back" {
-  var game = new_game()
-  for _ in 0..6 { _ = reply(edit game, "scatter corn") }
-  expect eaters(game).has(:goat)
-  _ = reply(edit game, "again")
-  expect solve(edit game).contains("The goat, against whom nothing can be proved,")
-  expect not eaters(game).is_empty()
-}
-
-test "Dr Pell's hat can be examined" {
-  var game = new_game()
-  expect reply(edit game, "examine Dr Pell's hat").contains("6 feet up")
-}
-
-test "every perch can be examined by the name that the game gives it" {
-  perch = each(Perch.all)
-  var game = new_game()
-  expect reply(edit game, "examine {perch.title}")
-    .contains("{perch.feet.with_noun("foot", "feet")} up")
-}
-
-test "Dr Pell isn't said to set off for the Barn when he's in it" {
-  set_time_limit(120s)
-  var game = new_game(7)
-  said = reply(edit game, "ask pell to stand in the barn")
-  expect said.contains("The goat eats one of Dr Pell's charts.")
-  expect game.now().yard.at(:astronomer) == game.puzzle.farm.square(:barn)
-  expect not said.contains("toward the Barn")
-}
-
-test "EXAMINE owns up that Prudence forgets the telescope at bedtime" {
-  set_time_limit(120s)
-  var game = new_game(13)
-  _ = reply(edit game, "ask pell to stand in the paddock")
-  expect reply(edit game, "wait until 11:30")
-    .contains("feels vindicated, runs to the Paddock and walks up Dr Pell to his hat.")
-  expect game.now().yard.has_telescope_at(game.puzzle.farm.square(:paddock))
-  expect reply(edit game, "examine prudence").contains("bedtime")
-}
-
-test "a hen can be talked to but not handled, and neither takes any time" {
-  set_time_limit(120s)
-  var game = new_game(1)
-  expect replies(edit game, ["TALK TO MAUREEN", "TAKE MAUREEN", "SHOVE DENISE"]) == [
-    "Maureen looks behind her to see who you're talking to.",
-    "A hen who is put somewhere has only been put there. She has to go by herself.",
-    "That would be a coup. This is to be done constitutionally, with corn.",
-  ]
-  expect clock_of(game) == "9:00"
-}
-
-test "you, the corn and the ladder can be examined" {
-  set_time_limit(120s)
-  var game = new_game(1)
-  expect reply(edit game, "X ME") == "A kingmaker, in wellingtons."
-  expect reply(edit game, "X CORN").ends_with("You have 6 handfuls.")
-  expect reply(edit game, "X LADDER").ends_with("The ladder is lying in the Dairy.")
 }

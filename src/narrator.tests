@@ -1,4 +1,6 @@
 import ./fixtures { drawn, sample_farm, text_of }
+import ./game { farm_of, morning_of }
+import ./player { new_game, reply }
 
 // How the last of these actions is told.
 fn told(actions: [Action]) -> Text {
@@ -182,5 +184,33 @@ test "the words for an event name no place but the one where it happened" {
     expect Place.all
       .filter(place => reported(event).contains(place.title))
       .all(place => place == sample_farm().place(at))
+  }
+}
+
+test "Dr Pell isn't said to set off for the Barn when he's in it" {
+  set_time_limit(120s)
+  var game = new_game(7)
+  said = reply(edit game, "ask pell to stand in the barn")
+  expect said.contains("The goat eats one of Dr Pell's charts.")
+  expect morning_of(game).yard.at(:astronomer) == farm_of(game).square(:barn)
+  expect not said.contains("toward the Barn")
+}
+
+test "the light thins on time, however the morning is spent" {
+  // A long wait is told briefly, and a short one or a walk in full.
+  lines: List<Str> = each(["wait until 11:30"], ["wait"], ["wait 20"], ["north", "south"])
+  var game = new_game(), page = Page.new()
+  for i in 0..30 { _ = game.answer(lines[i % lines.size], edit page) }
+  paragraphs = page.lines.join("\n").split_text("\n\n").map(each => each.replace("\n", " "))
+  for (time, change) in [
+    ("10:10. ", "The light is a little thinner"),
+    ("10:30. ", "An hour to go."),
+    ("10:45. ", "It is getting cool."),
+    ("11:00. ", "Half an hour to go."),
+    ("11:10. ", "The bees knock off."),
+    ("11:20. ", "Ten minutes."),
+    ("11:25. ", "Five minutes."),
+  ] {
+    expect paragraphs.filter(each => each.contains(change)) is [told] and told.starts_with(time)
   }
 }
