@@ -1,3 +1,4 @@
+// Tests of the sitting itself: what takes time, and what UNDO, AGAIN and NEW do.
 import ./farm { Farm }
 import ./player { eaters, ladder_to_barn, new_game, replies, reply, solve }
 
@@ -30,6 +31,18 @@ test "looking, asking, mistyping and being refused take no time" {
   expect game.now().turn == 0
 }
 
+test is_outrage {
+  :ate(:goat, 0)                 => true
+  :felled_ladder(:goat, 0)       => true
+  :ate_chart(0)                  => true
+  :tried_ladder                  => false
+  :ate(:denise, 0)               => false
+  :ate(:rooster, 0)              => false
+  :felled_ladder(:astronomer, 0) => false
+}
+
+// UNDO and AGAIN
+
 test "undo takes back a whole command, even the eclipse" {
   var game = new_game()
   _ = reply(edit game, "scatter corn")
@@ -48,6 +61,13 @@ test "again gives the same morning, and keeps the notes" {
   _ = reply(edit game, "again")
   expect game.now().turn == 0 and game.notebook == notebook
   expect reply(edit game, "wait 60") == first
+}
+
+test "again at nine isn't a step" {
+  set_time_limit(120s)
+  var game = new_game(1)
+  expect replies(edit game, ["again", "again", "undo"])[2].starts_with("Nothing has happened yet.")
+  expect replies(edit game, ["wait", "again", "again", "undo"])[3].contains("9:05. The Yard.")
 }
 
 test "undo takes back again, and then the commands before it" {
@@ -123,12 +143,7 @@ test "a morning that had ended comes back ended, and the ending isn't told again
   expect reply(edit game, "undo").contains("9:00. The Yard.")
 }
 
-test "again at nine isn't a step" {
-  set_time_limit(120s)
-  var game = new_game(1)
-  expect replies(edit game, ["again", "again", "undo"])[2].starts_with("Nothing has happened yet.")
-  expect replies(edit game, ["wait", "again", "again", "undo"])[3].contains("9:05. The Yard.")
-}
+// NEW
 
 test "new goes on to the next farmyard" {
   var game = new_game(97)
@@ -198,6 +213,8 @@ test "help says that undo brings a dropped morning back" {
     .contains("undo take back your last move, or bring back the morning that AGAIN or NEW dropped")
 }
 
+// Any lines in one morning
+
 table Line | text: Str {
   north    | "n"
   east     | "e"
@@ -233,6 +250,15 @@ test "whatever is typed, the eclipse comes once, at 11:30" (lines: [Line]) {
   expect game.now().is_over() or reply(edit game, "wait until 11:30").count("The moon closes") == 1
 }
 
+test "after the eclipse, no order changes anything" {
+  var game = new_game()
+  _ = reply(edit game, "wait until 11:30")
+  ended = game
+  line = each(Line.all.filter(line => line is not :undo | :notes | :examine | :map))
+  expect reply(edit game, line.text).starts_with("It is Wednesday") and game == ended
+  expect reply(edit game, "look").starts_with("It is Wednesday")
+}
+
 test "undo goes back through the commands that took time, one at a time" (lines: [Line]) {
   var game = new_game(), earlier = List<Morning>()
   for line in lines {
@@ -245,6 +271,8 @@ test "undo goes back through the commands that took time, one at a time" (lines:
     }
   }
 }
+
+// Whole sittings, against a plain model
 
 type Typed = line(Line) | wait_for_eclipse | hint | undo | again | new
 type Sitting = List<Typed> where it.size <= 16
@@ -319,23 +347,4 @@ test "any three steps after a first move agree with the model" {
   kinds: List<Typed> = [:line(:scatter), :wait_for_eclipse, :again, :new, :undo]
   steps: List<Typed> = [:line(:north), each(kinds), :hint, each(kinds), each(kinds)]
   check_against_model(steps + List.filled(5, Typed.undo))
-}
-
-test "after the eclipse, no order changes anything" {
-  var game = new_game()
-  _ = reply(edit game, "wait until 11:30")
-  ended = game
-  line = each(Line.all.filter(line => line is not :undo | :notes | :examine | :map))
-  expect reply(edit game, line.text).starts_with("It is Wednesday") and game == ended
-  expect reply(edit game, "look").starts_with("It is Wednesday")
-}
-
-test is_outrage {
-  :ate(:goat, 0)                 => true
-  :felled_ladder(:goat, 0)       => true
-  :ate_chart(0)                  => true
-  :tried_ladder                  => false
-  :ate(:denise, 0)               => false
-  :ate(:rooster, 0)              => false
-  :felled_ladder(:astronomer, 0) => false
 }
