@@ -215,6 +215,7 @@ test "help says that undo brings a dropped morning back" {
 
 // Any lines in one morning
 
+// A move or a look. None of these takes anything back.
 table Line | text: Str {
   north    | "n"
   east     | "e"
@@ -231,17 +232,23 @@ table Line | text: Str {
   follow   | "follow maureen"
   wait     | "wait 25"
   late     | "wait until 11:20"
-  undo     | "undo"
   notes    | "notes"
   examine  | "x prudence"
   map      | "map"
 }
 
-test "whatever is typed, the eclipse comes once, at 11:30" (lines: [Line]) {
+// The lines as they're typed, with an UNDO put in at each of the positions.
+fn with_undos(lines: [Line], positions: [Size]) -> List<Str> {
+  var typed: List<Str> = lines.map(line => line.text)
+  for at in positions { typed.insert(at % (typed.size + 1), "undo") }
+  typed
+}
+
+test "whatever is typed, the eclipse comes once, at 11:30" (lines: [Line], undos: [Size]) {
   var game = new_game()
-  for line in lines {
+  for line in with_undos(lines, undos) {
     was_over = game.now().is_over()
-    text = reply(edit game, line.text)
+    text = reply(edit game, line)
     expect text.contains("The moon closes") == (not was_over and game.now().turn == 30)
     expect text.contains("The moon closes") == text.contains("11:30. ")
     expect game.scenes.size == game.now().turn
@@ -254,17 +261,20 @@ test "after the eclipse, no order changes anything" {
   var game = new_game()
   _ = reply(edit game, "wait until 11:30")
   ended = game
-  line = each(Line.all.filter(line => line is not :undo | :notes | :examine | :map))
+  line = each(Line.all.filter(line => line is not :notes | :examine | :map))
   expect reply(edit game, line.text).starts_with("It is Wednesday") and game == ended
   expect reply(edit game, "look").starts_with("It is Wednesday")
 }
 
-test "undo goes back through the commands that took time, one at a time" (lines: [Line]) {
+test "undo goes back through the commands that took time, one at a time" (
+  lines: [Line],
+  undos: [Size],
+) {
   var game = new_game(), earlier = List<Morning>()
-  for line in lines {
+  for line in with_undos(lines, undos) {
     before = game.now()
-    _ = reply(edit game, line.text)
-    if line == :undo {
+    _ = reply(edit game, line)
+    if line == "undo" {
       expect game.now() == (earlier.pop() else before)
     } else if game.now() != before {
       earlier.push(before)
@@ -299,7 +309,7 @@ fn check_against_model(sitting: [Typed]) {
   for typed in sitting {
     before = stay
     match typed {
-      :undo | :line(:undo) => {
+      :undo => {
         expect reply(edit game, "undo").starts_with("Nothing has") == earlier.is_empty()
         back = earlier.pop() else continue
         if back.opening.seed == stay.opening.seed {
