@@ -92,7 +92,7 @@ pub fn Game.answer(edit self, line: Str, edit page: Page) -> Next uses nothing {
 
   if line.is_blank() { return :carry_on }
   asked = command.parse(line) else {
-    page.say("The narrator doesn't follow, and no time passes. HELP lists the commands.")
+    page.say(texts.not_understood)
     return :carry_on
   }
 
@@ -123,7 +123,7 @@ fn Game.start_over(edit self, edit page: Page) {
 
   dropped = @now()
   if not @scenes.is_empty() { @steps.push(:again(replace(edit @scenes, []))) }
-  page.say("It is Tuesday again. Only you and your notes remember.")
+  page.say(texts.started_over)
   narrator.look(edit page, @puzzle.farm, @now())
   offer_back(edit page, dropped)
 }
@@ -145,9 +145,7 @@ fn Game.move_on(edit self, edit page: Page) {
 
 // Dropping a morning halfway through may well have been a slip.
 fn offer_back(edit page: Page, dropped: Morning) {
-  if dropped.turn > 0 and not dropped.is_over() {
-    page.say("(You left a morning unfinished. UNDO will bring it back.)")
-  }
+  if dropped.turn > 0 and not dropped.is_over() { page.say(texts.left_unfinished) }
 }
 
 fn Game.undo(edit self, edit page: Page) {
@@ -166,22 +164,22 @@ fn Game.undo(edit self, edit page: Page) {
   }
 
   step = @steps.pop() else {
-    page.say("Nothing has happened yet. It's the best the farm has ever been run.")
+    page.say(texts.nothing_to_undo)
     return
   }
 
   match take step {
     :order(start) => {
       @scenes.truncate(start)
-      page.say("The narrator takes that back.")
+      page.say(texts.order_undone)
     }
     :again(dropped) => {
       @scenes = dropped
-      page.say("The narrator takes that back, and finds the morning where you dropped it.")
+      page.say(texts.again_undone)
     }
     :new(left) => {
       self = Game { ..left, steps: replace(edit @steps, []) }
-      page.say("The narrator takes that back, and returns you to farmyard {@seed}.")
+      page.say(texts.new_undone(@seed))
     }
   }
 
@@ -232,14 +230,13 @@ fn Game.reply(self, query: Query, edit page: Page) {
     :map => examine.map(edit page, farm, now)
     :inventory => page.say(examine.inventory(farm, now))
     :examine(thing) => page.say(examine.describe(farm, now, @notebook, thing))
-    :talk(who) | :handle(who) if not now.sees(now.yard.at(who)) =>
-      page.say("You can't see {who.title} from here.")
+    :talk(who) | :handle(who) if not now.sees(now.yard.at(who)) => page.say(texts.cannot_see(who))
     :talk(who) => page.say(examine.small_talk(who))
     :handle(who) => page.say(examine.hands_off(who))
-    :climb => page.say("If you woke up highest you'd be in charge, and you've seen the job.")
+    :climb => page.say(texts.no_climbing)
     :solution => {
       hints.solution(edit page, @puzzle)
-      if now.turn > 0 and not now.is_over() { page.say("(PLAN works from where you are.)") }
+      if now.turn > 0 and not now.is_over() { page.say(texts.try_plan) }
     }
     :ask(question) =>
       advice.tell(edit page, farm, now, question, Outlook.of(@puzzle, now, @earlier_mornings()))

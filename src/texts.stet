@@ -1,4 +1,5 @@
 // Replies that are the same in every farmyard.
+import ./cast { Creature }
 import ./command { Gap }
 import ./page { Page }
 
@@ -78,6 +79,25 @@ pub fn rules(edit page: Page) {
     ),
     ("Wednesday", "Whoever wakes up highest is in charge, and so on down."),
   ])
+}
+
+pub const not_understood =
+  "The narrator doesn't follow, and no time passes. HELP lists the commands."
+
+pub const no_climbing = "If you woke up highest you'd be in charge, and you've seen the job."
+pub const try_plan = "(PLAN works from where you are.)"
+
+pub fn cannot_see(who: Creature) -> Text { "You can't see {who.title} from here." }
+
+// What AGAIN, NEW and UNDO say.
+pub const started_over = "It is Tuesday again. Only you and your notes remember."
+pub const left_unfinished = "(You left a morning unfinished. UNDO will bring it back.)"
+pub const nothing_to_undo = "Nothing has happened yet. It's the best the farm has ever been run."
+pub const order_undone = "The narrator takes that back."
+pub const again_undone = "The narrator takes that back, and finds the morning where you dropped it."
+
+pub fn new_undone(seed: Int) -> Text {
+  "The narrator takes that back, and returns you to farmyard {seed}."
 }
 
 // The prompt that follows the ending.
