@@ -64,13 +64,11 @@ pub fn Game.start(seed: Int, edit page: Page) -> Game uses nothing {
 fn Game.now(self) -> Morning { @scenes.last()?.after else Morning.new(@puzzle.farm) }
 
 pub fn Game.answer(edit self, line: Str, edit page: Page) -> Next uses nothing {
-  // Looking, thinking and mistyping cost no time, and leave the farmyard as it was.
-  claim if command.parse(line) is none | some(:query(_) | :hint | :quit) {
-    identical(@scenes, old @scenes) and identical(@puzzle, old @puzzle)
-  }
+  // Looking, asking and mistyping change nothing: not the morning, the notes, the hints or UNDO.
+  claim if command.parse(line) is none | some(:query(_) | :quit) { identical(self, old self) }
 
-  // Nor do they touch the notes, or give UNDO anything to take back.
-  claim if command.parse(line) is none | some(:query(_) | :hint | :quit) {
+  // HINT changes only which hint comes next.
+  claim if command.parse(line) is some(:hint) {
     identical(self, Game { ..old self, next_hint: @next_hint })
   }
 
