@@ -1,6 +1,6 @@
 // Turns a seed into a farmyard that's worth playing, along with one way to win it.
 //
-// A search proposes farms and plans. Only `wins` decides, by playing the plan under the real rules.
+// Farms and plans are drawn at random. Only `wins` decides, by playing a plan under the real rules.
 import random
 import ./cast { Creature }
 import ./errand { Errand }
@@ -16,28 +16,22 @@ const plans_per_farm = 60
 
 pub type Puzzle { pub readonly farm: Farm, pub readonly plan: List<Errand> }
   claim wins(@farm, @plan)
-  claim not is_won_by_waiting(@farm)
-  claim not is_too_easy(@farm)
-  claim not is_won_by_a_last_nudge(@farm)
+  claim not is_won_by_any(@farm, [:wait])
+  claim not is_won_by_any(@farm, setups)
+  claim not is_won_by_any(@farm, nudges)
 
 // Whether the plan is accepted to the end, and has Maureen wake in charge, on the weathervane.
 pub fn wins(farm: Farm, plan: [Errand]) -> Bool {
   errand.outcome(farm, Morning.new(farm), plan) == Berth { hen: :maureen, perch: :weathervane }
 }
 
-fn is_won_by_waiting(farm: Farm) -> Bool {
-  var yard = Yard.new(farm)
-  for _ in 0..morning.eclipse_turn { _ = yard.tick(farm) }
-  morning.ruler(farm, yard).hen == :maureen
-}
+pub fn Puzzle.for_seed(seed: Int) -> Puzzle { first_to_pass(seed, farms_to_try) else reserve }
 
-pub fn Puzzle.for_seed(seed: Int) -> Puzzle { search(seed, farms_to_try) else reserve }
-
-// For a seed so unlucky that the search finds nothing. It's found when the program is built.
-const reserve: Puzzle = search(reserve_seed, 1) else panic("choose another reserve seed")
+// For a seed so unlucky that no farm passes. It's found when the program is built.
+const reserve: Puzzle = first_to_pass(reserve_seed, 1) else panic("choose another reserve seed")
 const reserve_seed = 163
 
-fn search(seed: Int, farms: Int) -> Puzzle? {
+fn first_to_pass(seed: Int, farms: Int) -> Puzzle? {
   var rng = random.new(seed)
   for _ in 0..farms {
     if attempt(edit rng) is some(puzzle) { return puzzle }
@@ -48,49 +42,45 @@ fn search(seed: Int, farms: Int) -> Puzzle? {
 
 fn attempt(edit rng: random.Rng) -> Puzzle? {
   farm = Farm.draw(edit rng)
-  if is_won_by_waiting(farm) or is_too_easy(farm) { return none }
+  if is_won_by_any(farm, [:wait]) or is_won_by_any(farm, setups) { return none }
   for tried in 0..plans_per_farm {
     // Plans with fewer bribes come first, since they're easier to follow.
     plan = draw_plan(edit rng, farm, bribes: tried * 3 / plans_per_farm) else continue
     if not wins(farm, plan) { continue }
 
-    // This seldom rules a farm out, so it's only asked of one that would be dealt.
-    if is_won_by_a_last_nudge(farm) { return none }
+    // This has to come after the plans are drawn. Ruling the farm out sooner would skip those
+    // draws, so the next farm would be another one, and some seeds would deal a different farmyard.
+    if is_won_by_any(farm, nudges) { return none }
     return Puzzle { farm, plan }
   }
 
   none
 }
 
-// Whether Maureen could win with no planning: by the ladder or the astronomer being put in the
-// right place at the last moment, or by one last handful at the foot of the ladder.
-fn is_too_easy(farm: Farm) -> Bool {
-  nearly = before_last_turn(farm)
-  for square in 0..grid.square_count {
-    var laddered = Yard { ..nearly, ladder: :standing(square) }
-    if ends_well(farm, laddered) { return true }
-    laddered.corn[square] = true
-    if ends_well(farm, laddered) { return true }
+// How Maureen might win with no planning: the player idles until 11:25, and then does one of these.
+type Shortcut =
+  | wait
+  | ladder_up(Square)
+  | ladder_up_with_corn(Square)
+  | pell_standing(Square)  // He's there already, with his telescope.
+  | handful(Square)
+  | pell_asked(Square)  // He only has time for one step toward it.
 
-    var posted = Yard { ..nearly, post: square }
-    posted.walkers[Int(Creature.astronomer)].at = square
-    if ends_well(farm, posted) { return true }
-  }
+// A setup has the ladder or Dr Pell in place, however long that would really have taken.
+const setups = in_every_square(at => [:ladder_up(at), :ladder_up_with_corn(at), :pell_standing(at)])
 
-  false
+// A nudge is one handful or one word, with no ladder up.
+const nudges = in_every_square(at => [:handful(at), :pell_asked(at)])
+
+fn in_every_square(shortcuts: fn(Square) -> List<Shortcut>) -> List<Shortcut> {
+  var all = List<Shortcut>()
+  for square in 0..grid.square_count { all.append(shortcuts(square)) }
+  all
 }
 
-// Whether one handful with no ladder up, or one word with the astronomer, would win on the last
-// turn.
-fn is_won_by_a_last_nudge(farm: Farm) -> Bool {
+fn is_won_by_any(farm: Farm, shortcuts: [Shortcut]) -> Bool {
   nearly = before_last_turn(farm)
-  for square in 0..grid.square_count {
-    var fed = copy nearly
-    fed.corn[square] = true
-    if ends_well(farm, fed) or ends_well(farm, Yard { ..nearly, post: square }) { return true }
-  }
-
-  false
+  shortcuts.any(shortcut => shortcut.wins(farm, nearly))
 }
 
 // The yard at 11:25, if the player has done nothing.
@@ -100,8 +90,13 @@ fn before_last_turn(farm: Farm) -> Yard {
   yard
 }
 
-fn ends_well(farm: Farm, nearly: Yard) -> Bool {
+// `nearly` is the yard before the last turn.
+fn Shortcut.wins(self, farm: Farm, nearly: Yard) -> Bool {
   var yard = nearly
+  if self is :ladder_up(at) | :ladder_up_with_corn(at) { yard.ladder = :standing(at) }
+  if self is :handful(at) | :ladder_up_with_corn(at) { yard.corn[at] = true }
+  if self is :pell_asked(at) | :pell_standing(at) { yard.post = at }
+  if self is :pell_standing(at) { yard.walkers[Int(Creature.astronomer)].at = at }
   _ = yard.tick(farm)
   morning.ruler(farm, yard).hen == :maureen
 }

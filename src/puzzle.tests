@@ -12,11 +12,11 @@ test "a seed's farm is won by its plan, and lost by waiting" (seed: Int) {
 
   Errand.wait_until(30).run(puzzle.farm, edit idler)
   expect morning.ruler(puzzle.farm, idler.yard).hen != :maureen
-  expect winning_tricks(puzzle.farm).is_empty() and winning_last_actions(puzzle.farm).is_empty()
+  expect winning_setups(puzzle.farm).is_empty() and winning_last_actions(puzzle.farm).is_empty()
 }
 
 test "the reserve is as good as any other" {
-  expect wins(reserve.farm, reserve.plan) and not is_too_easy(reserve.farm)
+  expect wins(reserve.farm, reserve.plan) and not is_won_by_any(reserve.farm, setups)
 }
 
 test "a win on a lower perch isn't good enough for a plan" {
@@ -46,12 +46,12 @@ test "the check rejects a plan that's unfinished, refused or beaten" {
   }))
 }
 
-test "a farm where Maureen walks up to the ladder by herself is too easy" {
+test "a farm where Maureen walks up to the ladder by herself is won by a setup" {
   var farm = sample_farm()
   farm.rounds[Int(Creature.maureen)] = [2, 1]
   farm.rounds[Int(Creature.denise)] = [6, 7]
   farm.rounds[Int(Creature.goat)] = [6, 7]
-  expect is_too_easy(farm)
+  expect is_won_by_any(farm, setups)
 }
 
 test "a seed repeats its puzzle" {
@@ -59,40 +59,41 @@ test "a seed repeats its puzzle" {
   expect Puzzle.for_seed(98).farm != Puzzle.for_seed(146).farm
 }
 
-type Trick = ladder | ladder_and_corn | astronomer
+// A plain model of the setups, which shares no code with `Shortcut`.
+type Setup = ladder | ladder_and_corn | astronomer
 
-// The tricks that would win in some square, after the game's own morning is waited through.
-fn winning_tricks(farm: Farm) -> List<Trick> {
+// The setups that would win in some square, after the game's own morning is waited through.
+fn winning_setups(farm: Farm) -> List<Setup> {
   var idler = Morning.new(farm)
   Errand.wait_until(29).run(farm, edit idler)
-  var winners = List<Trick>()
-  for trick in Trick.all {
+  var winners = List<Setup>()
+  for setup in Setup.all {
     for square in 0..grid.square_count {
       var yard = copy idler.yard
-      if trick is :ladder | :ladder_and_corn { yard.ladder = :standing(square) }
-      if trick is :ladder_and_corn { yard.corn[square] = true }
-      if trick is :astronomer {
+      if setup is :ladder | :ladder_and_corn { yard.ladder = :standing(square) }
+      if setup is :ladder_and_corn { yard.corn[square] = true }
+      if setup is :astronomer {
         yard.post = square
         yard.walkers[Int(Creature.astronomer)].at = square
       }
 
       _ = yard.tick(farm)
-      if morning.ruler(farm, yard).hen == :maureen { winners.push_unique(trick) }
+      if morning.ruler(farm, yard).hen == :maureen { winners.push_unique(setup) }
     }
   }
 
   winners
 }
 
-test "a farm is too easy exactly when a last-turn trick wins it" (seed: Int) {
-  expect is_too_easy(drawn(seed)) == not winning_tricks(drawn(seed)).is_empty()
+test "a farm is won by a setup exactly when a plain model says so" (seed: Int) {
+  expect is_won_by_any(drawn(seed), setups) == not winning_setups(drawn(seed)).is_empty()
 }
 
-test "each trick by itself makes a farm too easy" {
-  (seed, trick) = each((10, Trick.ladder), (1, :ladder_and_corn), (20, :astronomer))
+test "each kind of setup by itself can rule a farm out" {
+  (seed, setup) = each((10, Setup.ladder), (1, :ladder_and_corn), (20, :astronomer))
   farm = drawn(seed)
-  expect winning_tricks(farm) == [trick] and not is_won_by_waiting(farm)
-  expect is_too_easy(farm)
+  expect winning_setups(farm) == [setup] and not is_won_by_any(farm, [:wait])
+  expect is_won_by_any(farm, setups)
 }
 
 test "a farm is won by waiting exactly when the game's own idle morning wins it" (seed: Int) {
@@ -100,7 +101,7 @@ test "a farm is won by waiting exactly when the game's own idle morning wins it"
   farm = each(drawn(seed), farm_won_on_the_hat())
   var idler = Morning.new(farm)
   Errand.wait_until(30).run(farm, edit idler)
-  expect is_won_by_waiting(farm) == (morning.ruler(farm, idler.yard).hen == :maureen)
+  expect is_won_by_any(farm, [:wait]) == (morning.ruler(farm, idler.yard).hen == :maureen)
 }
 
 // The actions that win at 11:25, for a player who has only carried the ladder about.
@@ -126,10 +127,10 @@ fn winning_last_actions(farm: Farm) -> List<Action> {
 
 test "one handful, or one word with the astronomer, is a nudge" {
   (seed, action) = each((2081, Action.scatter), (33, :persuade(1)))
-  expect winning_last_actions(drawn(seed)) == [action] and is_won_by_a_last_nudge(drawn(seed))
+  expect winning_last_actions(drawn(seed)) == [action] and is_won_by_any(drawn(seed), nudges)
 }
 
-// These once dealt farmyards that a handful in the Orchard at 11:25 would win.
+// But for the check on nudges, a handful in the Orchard at 11:25 would win these.
 test "no last action wins farmyard 406 or 1483" {
   set_time_limit(120s)
   expect winning_last_actions(Puzzle.for_seed(each(406, 1483)).farm).is_empty()
