@@ -12,14 +12,15 @@ pub fn tell(edit page: Page, farm: Farm, now: Morning, question: Question, outlo
     :winnable(way) => give_away(edit page, farm, now, question, way)
     :unclear(retreat) => page.say("""
       The narrator can't see a way yet, but it's early, and there are a lot of hens.
-      {way_back(retreat)}
+      {how_far_back(retreat)}
       """)
-    :lost(retreat) =>
-      page.say("This morning is lost. The narrator has been through it twice. {way_back(retreat)}")
+    :lost(retreat) => page.say(
+      "This morning is lost. The narrator has been through it twice. {how_far_back(retreat)}"
+    )
   }
 }
 
-fn way_back(retreat: Retreat) -> Text {
+fn how_far_back(retreat: Retreat) -> Text {
   undos = retreat.undos.with_noun("UNDO", "UNDOs")
   "{undos} will take you back to {morning.clock(retreat.turn)}, when it could be won."
 }

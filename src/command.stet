@@ -4,7 +4,7 @@ import ./grid { Direction }
 import ./sentence { Sentence }
 import ./words { count, minute_of_day }
 
-pub type Target = place(Place) | way(Direction) | here
+pub type Target = place(Place) | direction(Direction) | here
 pub type Thing = creature(Creature) | place(Place) | ladder | corn | sky | yourself
 
 // What the player wants done in the farmyard, which takes time.
@@ -143,7 +143,7 @@ fn order_for_pell(sentence: Sentence) -> Order? {
 fn order_to_walk(sentence: Sentence) -> Order? {
   match sentence.main_words {
     ["follow" | "watch" | "go", who] if creature(who) is some(leader) => :follow(leader)
-    ["move", to] if sentence.link is some(:toward | :into) or target(to) is some(:way(_)) =>
+    ["move", to] if sentence.link is some(:toward | :into) or target(to) is some(:direction(_)) =>
       :go(try target(to))
     ["go", to] | [to] => :go(try target(to))
     else => none
@@ -175,7 +175,7 @@ fn creature(word: Str) -> Creature? { Creature.from_name(word) }
 
 fn target(word: Str) -> Target? {
   if word == "here" { return :here }
-  if Direction.from_name(word) is some(way) { return :way(way) }
+  if Direction.from_name(word) is some(direction) { return :direction(direction) }
   :place(try Place.from_name(word))
 }
 

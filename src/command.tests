@@ -3,7 +3,7 @@ fn order(line: Str) -> Order? {
 }
 
 test order {
-  "n"                                     => :go(:way(:north))
+  "n"                                     => :go(:direction(:north))
   "  Go to the BARN. "                    => :go(:place(:barn))
   "watch the goat"                        => :follow(:goat)
   "pick up the ladder"                    => :take_ladder
@@ -17,10 +17,10 @@ test order {
   "lean the ladder against the pear tree" => :move_ladder(:place(:orchard))
   "drop a handful of corn"                => :scatter
   "lay a trail of corn to the barn"       => :lay_trail(:place(:barn))
-  "lay a corn trail west"                 => :lay_trail(:way(:west))
+  "lay a corn trail west"                 => :lay_trail(:direction(:west))
   "persuade the astronomer to stand in the pond" => :persuade(:place(:pond))
   "Dr. Pell, come here!"                  => :persuade(:here)
-  "ask pell to go south"                  => :persuade(:way(:south))
+  "ask pell to go south"                  => :persuade(:direction(:south))
   "z"                                     => :wait(5)
   "wait 20 minutes"                       => :wait(20)
   "wait 3 turns"                          => :wait(15)
@@ -36,8 +36,9 @@ test "every place can be named, by itself or by its perch" {
 }
 
 test "every direction can be given, in full or by its letter" {
-  way = each(Direction.all)
-  expect order(way.name) == :go(:way(way)) and order(way.name[..1]) == :go(:way(way))
+  direction = each(Direction.all)
+  expect order(direction.name) == :go(:direction(direction))
+    and order(direction.name[..1]) == :go(:direction(direction))
 }
 
 test "every creature can be named as the narrator names it" {
@@ -246,8 +247,8 @@ test "no line about where the player stands moves the ladder, or Dr Pell" {
 test "the ladder isn't something to stay or come, and getting up or down it doesn't move it" {
   end = each("", "up", "here", "in the barn")
   expect parse("{each("stay", "come", "stay up", "come up", "get down")} the ladder {end}") is none
-  for way in ["on", "onto", "on to", "up", "up on", "on top of"] {
-    expect query("get {way} the ladder {end}") == :climb
+  for link in ["on", "onto", "on to", "up", "up on", "on top of"] {
+    expect query("get {link} the ladder {end}") == :climb
   }
 }
 

@@ -19,21 +19,21 @@ pub fn Errand.actions(self, now: Morning) -> List<Action> {
   var actions = List<Action>()
   match self {
     :once(action) => actions.push(action)
-    :go(to) => for way in grid.route(now.you, to) { actions.push(:walk(way)) }
+    :go(to) => for direction in grid.route(now.you, to) { actions.push(:walk(direction)) }
     :scatter_at(to) => {
       if now.handfuls == 0 { fail Refusal.no_corn }
-      var ways = grid.route(now.you, to)
-      last: Action = if ways.pop() is some(way) { :strew(way) } else { :scatter }
-      for way in ways { actions.push(:walk(way)) }
+      var directions = grid.route(now.you, to)
+      last: Action = if directions.pop() is some(direction) { :strew(direction) } else { :scatter }
+      for direction in directions { actions.push(:walk(direction)) }
       actions.push(last)
     }
     :lay_trail(to) => {
       if grid.distance(now.you, to) > now.handfuls { fail Refusal.no_corn }
-      for way in grid.route(now.you, to) { actions.push(:strew(way)) }
+      for direction in grid.route(now.you, to) { actions.push(:strew(direction)) }
     }
     :move_ladder(to) => if now.yard.ladder != :standing(to) {
       if to != now.you and now.yard.ladder != :carried { actions.push(:take_ladder) }
-      for way in grid.route(now.you, to) { actions.push(:walk(way)) }
+      for direction in grid.route(now.you, to) { actions.push(:walk(direction)) }
       actions.push(:raise_ladder)
     }
     :wait_until(turn) => for _ in now.turn..turn { actions.push(:wait) }

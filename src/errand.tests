@@ -91,7 +91,7 @@ fn each_start() -> Morning {
     _ = now.act(sample_farm(), each(Action.drop_ladder, :raise_ladder))
   }
 
-  for way in grid.route(now.you, you) { _ = now.act(sample_farm(), :walk(way)) }
+  for direction in grid.route(now.you, you) { _ = now.act(sample_farm(), :walk(direction)) }
   if now.yard.ladder == :carried {
     _ = now.act(sample_farm(), each(Action.wait, :drop_ladder, :raise_ladder))
   }

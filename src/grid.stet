@@ -66,18 +66,19 @@ pub fn step_toward(from: Square, to: Square) -> Square {
 
 // The steps of a walk.
 pub fn route(from: Square, to: Square) -> List<Direction> {
-  var ways = List<Direction>(), at = from
-  while heading(at, to) is some(way) {
-    ways.push(way)
+  var directions = List<Direction>(), at = from
+  while heading(at, to) is some(direction) {
+    directions.push(direction)
     at = step_toward(at, to)
   }
 
-  ways
+  directions
 }
 
 // From any square, you can see it and the ones next door.
 pub fn is_in_sight(from: Square, other: Square) -> Bool {
-  claim result == (other == from or Direction.all.any(way => is_one_step(from, way, other)))
+  claim result
+    == (other == from or Direction.all.any(direction => is_one_step(from, direction, other)))
 
   distance(from, other) <= 1
 }
@@ -89,9 +90,12 @@ expect route(6, 2) == [:east, :east, :north, :north] and route(4, 4).is_empty()
 test "a route goes the shortest way, and east or west before north or south" {
   from: Square = each(0..square_count)
   to: Square = each(0..square_count)
-  ways = route(from, to)
+  directions = route(from, to)
   var at = from
-  for way in ways { at = neighbor(at, way) else panic("walked into the fence") }
-  expect at == to and ways.size == distance(from, to)
-  expect ways.map(way => way is :north | :south).is_sorted()
+  for direction in directions {
+    at = neighbor(at, direction) else panic("walked into the fence")
+  }
+
+  expect at == to and directions.size == distance(from, to)
+  expect directions.map(direction => direction is :north | :south).is_sorted()
 }

@@ -77,8 +77,8 @@ fn as_typed(farm: Farm, errand: Errand) -> Text {
     :move_ladder(to) => "move ladder to {farm.place(to).name}"
     :wait_until(turn) => "wait until {morning.clock(turn)}"
     :once(:wait) => "wait"
-    :once(:walk(way)) => "go {way.name}"
-    :once(:strew(way)) => "lay trail {way.name}"
+    :once(:walk(direction)) => "go {direction.name}"
+    :once(:strew(direction)) => "lay trail {direction.name}"
     :once(:scatter) => "scatter corn"
     :once(:take_ladder) => "take ladder"
     :once(:drop_ladder) => "drop ladder"

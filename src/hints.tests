@@ -48,9 +48,9 @@ test "a solution's wait is read as the same time" {
 }
 
 test "a solution's step is read as the same direction" {
-  way = each(Direction.all)
-  expect read_back(:once(:walk(way))) == :go(:way(way))
-  expect read_back(:once(:strew(way))) == :lay_trail(:way(way))
+  direction = each(Direction.all)
+  expect read_back(:once(:walk(direction))) == :go(:direction(direction))
+  expect read_back(:once(:strew(direction))) == :lay_trail(:direction(direction))
 }
 
 test read_back {

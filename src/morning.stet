@@ -35,8 +35,8 @@ pub type Action =
 
 // Waiting comes first, so that it's what a search picks among equals.
 pub const all_actions: List<Action> = [Action.wait]
-  + Direction.all.map(way => Action.walk(way))
-  + Direction.all.map(way => Action.strew(way))
+  + Direction.all.map(direction => Action.walk(direction))
+  + Direction.all.map(direction => Action.strew(direction))
   + [Action.scatter, :take_ladder, :drop_ladder, :raise_ladder]
   + List.filled_by(grid.square_count, square => Action.persuade(square))
   + [Action.hold_ladder]
@@ -89,8 +89,8 @@ pub fn Morning.refusal(self, action: Action) -> Refusal? {
   claim (result is none)
     == (@turn < 30 and match action {
       :wait => true
-      :walk(way) => grid.neighbor(@you, way) is not none
-      :strew(way) => grid.neighbor(@you, way) is not none and @handfuls > 0
+      :walk(direction) => grid.neighbor(@you, direction) is not none
+      :strew(direction) => grid.neighbor(@you, direction) is not none and @handfuls > 0
       :scatter => @handfuls > 0
       :take_ladder => @yard.ladder == :lying(@you) or @yard.ladder == :standing(@you)
       :drop_ladder => @yard.ladder == :carried or @yard.ladder == :standing(@you)
@@ -101,7 +101,7 @@ pub fn Morning.refusal(self, action: Action) -> Refusal? {
 
   if @is_over() { return :too_late }
   match action {
-    :walk(way) | :strew(way) if grid.neighbor(@you, way) is none => :fence
+    :walk(direction) | :strew(direction) if grid.neighbor(@you, direction) is none => :fence
     :strew(_) | :scatter if @handfuls == 0 => :no_corn
     :take_ladder | :drop_ladder | :raise_ladder | :hold_ladder if @ladder_square() != @you =>
       :ladder_elsewhere
@@ -204,7 +204,7 @@ pub fn Morning.after(self, action: Action) -> Morning {
 
   // Each action does its own job, and nothing else.
   claim match action {
-    :walk(way) | :strew(way) => grid.is_one_step(@you, way, result.you)
+    :walk(direction) | :strew(direction) => grid.is_one_step(@you, direction, result.you)
     else => result.you == @you
   }
 
@@ -223,8 +223,8 @@ pub fn Morning.after(self, action: Action) -> Morning {
   }
 
   var next = self
-  if action is :walk(way) | :strew(way) {
-    next.you = grid.neighbor(@you, way) else panic("walking into the fence is refused")
+  if action is :walk(direction) | :strew(direction) {
+    next.you = grid.neighbor(@you, direction) else panic("walking into the fence is refused")
   }
 
   match action {

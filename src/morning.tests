@@ -40,12 +40,15 @@ test "Maureen follows a trail at your heels" {
   expect led.yard.at(:maureen) == 0 and led.handfuls == 4
 }
 
-test "the creatures do the same whether or not you're there to see" (seed: Int, ways: [Direction]) {
+test "the creatures do the same whether or not you're there to see" (
+  seed: Int,
+  directions: [Direction],
+) {
   farm = drawn(seed)
   var walker = Morning.new(farm), sitter = Morning.new(farm)
-  for way in ways {
-    if walker.refusal(:walk(way)) is not none { continue }
-    expect walker.act(farm, :walk(way)) == sitter.act(farm, :wait)
+  for direction in directions {
+    if walker.refusal(:walk(direction)) is not none { continue }
+    expect walker.act(farm, :walk(direction)) == sitter.act(farm, :wait)
     expect walker.yard == sitter.yard
   }
 }
@@ -81,13 +84,13 @@ test "bedtime agrees with a plain model, wherever everything is" (seed: Int, yar
 fn fingerprint(seed: Int) -> Int {
   farm = drawn(seed)
   var rng = random.new(seed), now = Morning.new(farm), print = 0
-  for way in grid.route(now.you, farm.ladder) { _ = now.act(farm, :walk(way)) }
+  for direction in grid.route(now.you, farm.ladder) { _ = now.act(farm, :walk(direction)) }
   while not now.is_over() {
-    way = Direction.all[rng.below(4)]
+    direction = Direction.all[rng.below(4)]
     actions: List<Action> = [
       :wait,
-      :walk(way),
-      :strew(way),
+      :walk(direction),
+      :strew(direction),
       :scatter,
       :take_ladder,
       :drop_ladder,

@@ -57,9 +57,11 @@ pub fn scenery(place: Place) -> Text {
 // What's here and next door.
 pub fn survey(edit page: Page, farm: Farm, now: Morning) {
   var entries: List<(Text, Text)> = [("Here, {farm.place(now.you).title}:", contents(now, now.you))]
-  for way in Direction.all {
-    square = grid.neighbor(now.you, way) else continue
-    entries.push(("{capitalized(way.name)}, {farm.place(square).title}:", contents(now, square)))
+  for direction in Direction.all {
+    square = grid.neighbor(now.you, direction) else continue
+    entries.push(
+      ("{capitalized(direction.name)}, {farm.place(square).title}:", contents(now, square))
+    )
   }
 
   page.list(entries)
@@ -124,8 +126,9 @@ fn Scene.deed(self, farm: Farm) -> Text? {
   verb = if @after.yard.ladder == :carried { "carry the ladder" } else { "walk" }
   match @action {
     :wait => none
-    :walk(way) => "You {verb} {way.name} to {here}."
-    :strew(way) => "You {verb} {way.name} to {here}, dropping corn ({@after.handfuls} left)."
+    :walk(direction) => "You {verb} {direction.name} to {here}."
+    :strew(direction) =>
+      "You {verb} {direction.name} to {here}, dropping corn ({@after.handfuls} left)."
     :scatter => "You scatter a handful of corn ({@after.handfuls} left)."
     :take_ladder => "You pick up the ladder, at roughly the middle."
     :drop_ladder => "You lay the ladder down."
@@ -161,7 +164,7 @@ fn Scene.traffic(self, farm: Farm) -> List<Text> {
   for (from, to), party in parties {
     if from == to or (from != @after.you and to != @after.you) { continue }
     verb = if party is [only] { gait(only) } else if to == @after.you { "come" } else { "go" }
-    way = if (from, to) == (@before.you, @after.you) {
+    course = if (from, to) == (@before.you, @after.you) {
       "along with you"
     } else if (to, from) == (@before.you, @after.you) {
       "past you, the other way"
@@ -171,7 +174,7 @@ fn Scene.traffic(self, farm: Farm) -> List<Text> {
       "off to {named(farm, to)}"
     }
 
-    sentences.push("{capitalized(in_words(party.map(who => "{who.title}")))} {verb} {way}.")
+    sentences.push("{capitalized(in_words(party.map(who => "{who.title}")))} {verb} {course}.")
   }
 
   if @after.sees(@after.yard.at(:prudence)) and @is_prudence_balked(farm) {

@@ -8,10 +8,10 @@ import ./morning { Morning, Refusal, Turn }
 pub fn errand_for(farm: Farm, now: Morning, order: Order) -> Errand {
   // A direction for the astronomer is taken from where he is, and he goes if he can hear and
   // there's no fence. "Here" is where the player is.
-  claim if order is :persuade(:way(way))
+  claim if order is :persuade(:direction(direction))
       and not now.is_over()
       and now.sees(now.yard.at(:astronomer)) {
-    if grid.neighbor(now.yard.at(:astronomer), way) is some(post) {
+    if grid.neighbor(now.yard.at(:astronomer), direction) is some(post) {
       succeeds and result == :once(:persuade(post))
     } else {
       fails
@@ -62,7 +62,7 @@ pub fn errand_for(farm: Farm, now: Morning, order: Order) -> Errand {
     :follow(who) => {
       if not now.sees(now.yard.at(who)) { fail Refusal.out_of_sight }
       step = grid.heading(now.you, now.yard.next_square(farm, who))
-      :once(if step is some(way) { :walk(way) } else { :wait })
+      :once(if step is some(direction) { :walk(direction) } else { :wait })
     }
     :take_ladder => :once(:take_ladder)
     :drop_ladder => :once(:drop_ladder)
@@ -99,7 +99,7 @@ spec fn is_first_turn_from(turn: Int, minutes: Int) -> Bool {
 fn square_of(farm: Farm, now: Morning, target: Target, from: Square) -> Square {
   match target {
     :place(place) => farm.square(place)
-    :way(way) => grid.neighbor(from, way) else fail Refusal.fence
+    :direction(direction) => grid.neighbor(from, direction) else fail Refusal.fence
     :here => now.you
   }
 }

@@ -25,9 +25,9 @@ test "Dr Pell won't be sent through the fence, even if your own way is clear" {
 test "any other direction is taken from where you are" {
   farm = sample_farm()
   now = Morning.new(farm)
-  expect errand_for(farm, now, :go(:way(:east))) == :go(5)
-  expect errand_for(farm, now, :move_ladder(:way(:south))) == :move_ladder(7)
-  expect errand_for(farm, now, :lay_trail(:way(:west))) == :lay_trail(3)
+  expect errand_for(farm, now, :go(:direction(:east))) == :go(5)
+  expect errand_for(farm, now, :move_ladder(:direction(:south))) == :move_ladder(7)
+  expect errand_for(farm, now, :lay_trail(:direction(:west))) == :lay_trail(3)
   expect errand_for(farm, now, :lay_trail(:here)) == :once(:scatter)
 }
 
@@ -35,7 +35,7 @@ test "a refusal doesn't give away where someone out of sight is" {
   // Dr Pell is in the north-west corner, by two fences.
   farm = sample_farm()
   now = Morning.new(farm)
-  expect errand_for(farm, now, :persuade(:way(each(Direction.all)))) fails :out_of_earshot
+  expect errand_for(farm, now, :persuade(:direction(each(Direction.all)))) fails :out_of_earshot
   expect errand_for(farm, now, :follow(:astronomer)) fails :out_of_sight
   var game = new_game()
   expect reply(edit game, each("talk to goat", "take goat")) == "You can't see the goat from here."

@@ -74,9 +74,9 @@ fn way_from(edit search: Search, solution: [Errand], now: Morning) -> Way? {
   claim if result is none and now.turn >= 24 { not now.can_be_won(search.farm) }
 
   actions = if now.turn >= first_searched_turn {
-    try search.best_way(now)
+    try search.best_actions(now)
   } else {
-    rest_of(search.farm, solution, now) else try way_by_waiting(edit search, now)
+    rest_of(search.farm, solution, now) else try best_after_waiting(edit search, now)
   }
 
   plan = as_errands(now, actions)
@@ -103,13 +103,13 @@ fn rest_of(farm: Farm, solution: [Errand], now: Morning) -> List<Action>? {
   if is_on_course { actions } else { none }
 }
 
-fn way_by_waiting(edit search: Search, now: Morning) -> List<Action>? {
+fn best_after_waiting(edit search: Search, now: Morning) -> List<Action>? {
   var later = now
   Errand.wait_until(first_searched_turn).run(search.farm, edit later) catch _ {
     panic("a wait for a later time is never refused")
   }
 
-  List.filled(later.turn - now.turn, Action.wait) + try search.best_way(later)
+  List.filled(later.turn - now.turn, Action.wait) + try search.best_actions(later)
 }
 
 // An errand for each action, except that waits in a row are one. A step names the place that it
@@ -117,8 +117,8 @@ fn way_by_waiting(edit search: Search, now: Morning) -> List<Action>? {
 fn as_errands(start: Morning, actions: [Action]) -> List<Errand> {
   var plan = List<Errand>(), you = start.you
   for i, action in actions {
-    if action is :walk(way) | :strew(way) {
-      you = grid.neighbor(you, way) else panic("a way never leads into the fence")
+    if action is :walk(direction) | :strew(direction) {
+      you = grid.neighbor(you, direction) else panic("a step into the fence is refused")
     }
 
     if action == :wait and plan.last() is some(:wait_until(_)) { _ = plan.pop() }

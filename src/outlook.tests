@@ -43,7 +43,7 @@ test "off the solution's course, the way waits until 11:00 and is then the best 
   for _ in 0..3 { _ = now.act(puzzle.farm, :scatter) }
   var later = copy now
   Errand.wait_until(24).run(puzzle.farm, edit later)
-  best = search.best_way(later) else panic("three handfuls are enough here")
+  best = search.best_actions(later) else panic("three handfuls are enough here")
   while now.turn < 24 {
     expect way_from(edit search, puzzle.plan, now)?.plan
       == as_errands(now, List.filled(24 - now.turn, Action.wait) + best)

@@ -38,17 +38,17 @@ pub fn Search.new(farm: Farm) -> Search { Search { farm, rounds: Rounds.of(farm)
 
 // An action for each turn that's left, or none if nothing would win. Of equally good ways, it's the
 // one that waits first.
-pub fn Search.best_way(edit self, now: Morning) -> List<Action>? {
+pub fn Search.best_actions(edit self, now: Morning) -> List<Action>? {
   claim identical(@farm, old @farm)
 
   // It never gives up on a morning that can be won.
   claim if result is none { not now.can_be_won(@farm) }
 
   // Its way wins, and no other win is better.
-  claim if result is some(way) and now.played(@farm, way) is some(end) {
+  claim if result is some(actions) and now.played(@farm, actions) is some(end) {
     end.is_won(@farm) and every other: [Action] {
       if now.played(@farm, other) is some(others_end) and others_end.is_won(@farm) {
-        rank(@farm, way, end) <= rank(@farm, other, others_end)
+        rank(@farm, actions, end) <= rank(@farm, other, others_end)
       }
     }
   }
@@ -58,35 +58,35 @@ pub fn Search.best_way(edit self, now: Morning) -> List<Action>? {
   proof no_win_is_cheaper(@farm, @rounds, start, now, least)
   if least == lost { return none }
 
-  var way = List<Action>(), at = start, left = least
+  var actions = List<Action>(), at = start, left = least
   while not at.is_over() {
     // The sketch keeps in step with the real morning, and the way is on course to cost `least`.
-    invariant if now.played(@farm, way) is some(then) { at.stands_for(@farm, then) }
-    invariant work(way) + left == least and work(way) <= at.turn
+    invariant if now.played(@farm, actions) is some(then) { at.stands_for(@farm, then) }
+    invariant work(actions) + left == least and work(actions) <= at.turn
     invariant if at.is_over() { left == cost_of_bedtime(@farm, sketch.yard_for(at.ending())) }
 
     (action, next) = @best_turn(at, left)
-    proof plays_on_alike(@farm, @rounds, now, way, at, action)
-    way.push(action)
+    proof plays_on_alike(@farm, @rounds, now, actions, at, action)
+    actions.push(action)
     at = next
     left -= cost_of_action(action)
   }
 
   prove every end: Morning {
-    if now.played(@farm, way) == end { left == cost_of_bedtime(@farm, end.yard) }
+    if now.played(@farm, actions) == end { left == cost_of_bedtime(@farm, end.yard) }
   } by {
     sketch.ends_alike(@farm, at, end)
   }
 
-  way
+  actions
 }
 
 // Less is better: the weathervane comes first, and then the fewest turns that aren't waits.
-spec fn rank(farm: Farm, way: [Action], end: Morning) -> (Bool, Int) {
-  (morning.ruler(farm, end.yard).perch != :weathervane, work(way))
+spec fn rank(farm: Farm, actions: [Action], end: Morning) -> (Bool, Int) {
+  (morning.ruler(farm, end.yard).perch != :weathervane, work(actions))
 }
 
-spec fn work(way: [Action]) -> Int { way.count(action => action != :wait) }
+spec fn work(actions: [Action]) -> Int { actions.count(action => action != :wait) }
 
 // The first turn of a way that costs `least`.
 fn Search.best_turn(edit self, now: Sketch, least: Cost) -> (Action, Sketch) {

@@ -6,15 +6,15 @@ import ./grid { Direction }
 data Merit { is_off_the_weathervane: Bool, turns_of_work: Int }
 Merit is Ordered
 
-fn merit_of(farm: Farm, start: Morning, way: [Action]) -> Merit? {
+fn merit_of(farm: Farm, start: Morning, actions: [Action]) -> Merit? {
   var now = start
-  for action in way { _ = now.act(farm, action) }
+  for action in actions { _ = now.act(farm, action) }
   expect now.is_over()
   ruler = morning.ruler(farm, now.yard)
   if ruler.hen != :maureen { return none }
   Merit {
     is_off_the_weathervane: ruler.perch != :weathervane,
-    turns_of_work: way.count(action => action != :wait),
+    turns_of_work: actions.count(action => action != :wait),
   }
 }
 
@@ -29,7 +29,7 @@ fn best_merit(farm: Farm, now: Morning) -> Merit? {
     :raise_ladder,
     :hold_ladder,
   ]
-  for way in Direction.all { actions.append([:walk(way), :strew(way)]) }
+  for direction in Direction.all { actions.append([:walk(direction), :strew(direction)]) }
   for square in 0..9 { actions.push(:persuade(square)) }
 
   var merits = List<Merit>()
@@ -47,7 +47,7 @@ fn best_merit(farm: Farm, now: Morning) -> Merit? {
 // A morning in which the ladder was fetched, and then odd things were done now and then.
 fn meddled_with(farm: Farm, edit rng: random.Rng, until: Int) -> Morning {
   var now = Morning.new(farm)
-  for way in grid.route(now.you, farm.ladder) { _ = now.act(farm, :walk(way)) }
+  for direction in grid.route(now.you, farm.ladder) { _ = now.act(farm, :walk(direction)) }
   _ = now.act(farm, :take_ladder)
   while now.turn < until {
     action = morning.all_actions[rng.below(morning.all_actions.size)]
@@ -63,10 +63,10 @@ fn check_against_model(seed: Int, turns: [Int]) -> List<Merit?> {
   for turn in turns {
     now = meddled_with(farm, edit rng, until: turn)
     best = best_merit(farm, now)
-    found = search.best_way(now)
+    found = search.best_actions(now)
     expect (found is none) == (best is none)
-    if found is some(way) { expect merit_of(farm, now, way) == best }
-    expect found == Search.new(farm).best_way(now)
+    if found is some(actions) { expect merit_of(farm, now, actions) == best }
+    expect found == Search.new(farm).best_actions(now)
     merits.push(best)
   }
 
@@ -92,5 +92,5 @@ test "a morning that would be won anyway is waited out" {
   farm = farm_won_on_the_hat()
   var now = Morning.new(farm)
   for _ in 0..28 { _ = now.act(farm, :wait) }
-  expect Search.new(farm).best_way(now) == [:wait, :wait]
+  expect Search.new(farm).best_actions(now) == [:wait, :wait]
 }

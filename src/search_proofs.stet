@@ -57,27 +57,27 @@ proof fn enough_was_tried(farm: Farm, rounds: Rounds, now: Sketch, cost: Int) {
 proof fn no_win_is_cheaper(farm: Farm, rounds: Rounds, start: Sketch, now: Morning, cost: Int) {
   require rounds.are_those_of(farm) and start.stands_for(farm, now)
   require costs_at_least(farm, rounds, start, cost)
-  claim every way: [Action] {
-    if now.played(farm, way) is some(end) and end.turn == 30 {
-      work(way) <= 30 and cost <= work(way) + cost_of_bedtime(farm, end.yard)
+  claim every actions: [Action] {
+    if now.played(farm, actions) is some(end) and end.turn == 30 {
+      work(actions) <= 30 and cost <= work(actions) + cost_of_bedtime(farm, end.yard)
     }
   }
 
-  prove every way: [Action] {
-    if now.played(farm, way) is some(end) and end.turn == 30 {
-      work(way) <= 30 and cost <= work(way) + cost_of_bedtime(farm, end.yard)
+  prove every actions: [Action] {
+    if now.played(farm, actions) is some(end) and end.turn == 30 {
+      work(actions) <= 30 and cost <= work(actions) + cost_of_bedtime(farm, end.yard)
     }
   } by {
-    floor_carries_on(farm, rounds, start, now, cost, way)
-    if sketched(rounds, start, way) is some(at) and now.played(farm, way) is some(end) {
+    floor_carries_on(farm, rounds, start, now, cost, actions)
+    if sketched(rounds, start, actions) is some(at) and now.played(farm, actions) is some(end) {
       sketch.ends_alike(farm, at, end)
     }
   }
 }
 
-spec fn sketched(rounds: Rounds, start: Sketch, way: [Action]) -> Sketch? {
-  last = way.last() else return start
-  (try sketched(rounds, start, way[..way.size - 1])).then(rounds, last)
+spec fn sketched(rounds: Rounds, start: Sketch, actions: [Action]) -> Sketch? {
+  last = actions.last() else return start
+  (try sketched(rounds, start, actions[..actions.size - 1])).then(rounds, last)
 }
 
 proof fn floor_carries_on(
@@ -86,19 +86,19 @@ proof fn floor_carries_on(
   start: Sketch,
   now: Morning,
   cost: Int,
-  way: [Action],
+  actions: [Action],
 ) {
   require rounds.are_those_of(farm) and start.stands_for(farm, now)
   require costs_at_least(farm, rounds, start, cost)
-  claim if now.played(farm, way) is some(end) {
-    sketched(rounds, start, way) is some(at)
+  claim if now.played(farm, actions) is some(end) {
+    sketched(rounds, start, actions) is some(at)
       and at.stands_for(farm, end)
-      and work(way) <= at.turn
-      and costs_at_least(farm, rounds, at, cost - work(way))
+      and work(actions) <= at.turn
+      and costs_at_least(farm, rounds, at, cost - work(actions))
   }
 
-  last = way.last() else return
-  before = way[..way.size - 1]
+  last = actions.last() else return
+  before = actions[..actions.size - 1]
   floor_carries_on(farm, rounds, start, now, cost, before)
   if now.played(farm, before) is some(then) and sketched(rounds, start, before) is some(at) {
     sketch.plays_alike(farm, rounds, at, then, last)
@@ -109,15 +109,15 @@ proof fn plays_on_alike(
   farm: Farm,
   rounds: Rounds,
   now: Morning,
-  way: [Action],
+  actions: [Action],
   at: Sketch,
   action: Action,
 ) {
   require rounds.are_those_of(farm)
-  require if now.played(farm, way) is some(then) { at.stands_for(farm, then) }
-  claim if now.played(farm, way + [action]) is some(later) {
+  require if now.played(farm, actions) is some(then) { at.stands_for(farm, then) }
+  claim if now.played(farm, actions + [action]) is some(later) {
     at.then(rounds, action) is some(next) and next.stands_for(farm, later)
   }
 
-  if now.played(farm, way) is some(then) { sketch.plays_alike(farm, rounds, at, then, action) }
+  if now.played(farm, actions) is some(then) { sketch.plays_alike(farm, rounds, at, then, action) }
 }

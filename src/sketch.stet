@@ -90,7 +90,10 @@ pub inline fn Sketch.then(self, rounds: Rounds, action: Action) -> Sketch? {
 // The player's half of a turn.
 inline fn Sketch.after(self, action: Action) -> Sketch? {
   var next = self
-  if action is :walk(way) | :strew(way) { next.you = Spot(try grid.neighbor(@you, way)) }
+  if action is :walk(direction) | :strew(direction) {
+    next.you = Spot(try grid.neighbor(@you, direction))
+  }
+
   is_carried = @ladder is none
   is_here = @ladder == @you
   match action {

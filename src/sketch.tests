@@ -30,9 +30,12 @@ test "a sketch holds the ladder as the real rules do, whoever comes to it" (seed
   farm = drawn(seed)
   rounds = Rounds.of(farm)
   var now = Morning.new(farm)
-  for way in grid.route(now.you, farm.ladder) { _ = now.act(farm, :walk(way)) }
+  for direction in grid.route(now.you, farm.ladder) { _ = now.act(farm, :walk(direction)) }
   _ = now.act(farm, :take_ladder)
-  for way in grid.route(now.you, each(0..grid.square_count)) { _ = now.act(farm, :walk(way)) }
+  for direction in grid.route(now.you, each(0..grid.square_count)) {
+    _ = now.act(farm, :walk(direction))
+  }
+
   while not now.is_over() {
     action: Action = if now.yard.ladder is :standing(_) { :hold_ladder } else { :raise_ladder }
     sketched = Sketch.of(farm, now).then(rounds, action)
