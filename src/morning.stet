@@ -33,7 +33,9 @@ pub type Action =
   | hold_ladder
   | persuade(Square)
 
-// Waiting comes first, so that it's what a search picks among equals.
+// This order settles PLAN's ties, so changing it changes the game's answers. In each turn, the
+// search takes the first of these that's as good as any. Waiting is first, so that work is put off.
+// Holding is last, so that it's only advised in a turn when nothing else would do as well.
 pub const all_actions: List<Action> = [Action.wait]
   + Direction.all.map(direction => Action.walk(direction))
   + Direction.all.map(direction => Action.strew(direction))

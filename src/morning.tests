@@ -104,8 +104,9 @@ fn fingerprint(seed: Int) -> Int {
   print
 }
 
-// The sum was recorded before there was a HOLD LADDER.
-test "if the ladder is never held, every creature does what it always did" {
+// A change to the habits would change what seeds deal, even if `habits` and the sketch were changed
+// to match. The sum covers how a Yard and an Event print, too. No morning here holds the ladder.
+test "no creature's move or deed has changed, in 200 recorded mornings" {
   set_time_limit(120s)
   expect List.filled_by(200, seed => fingerprint(seed)).sum() == 95_950_833_774
 }

@@ -59,9 +59,8 @@ pub fn survey(edit page: Page, farm: Farm, now: Morning) {
   var entries: List<(Text, Text)> = [("Here, {farm.place(now.you).title}:", contents(now, now.you))]
   for direction in Direction.all {
     square = grid.neighbor(now.you, direction) else continue
-    entries.push(
-      ("{capitalized(direction.name)}, {farm.place(square).title}:", contents(now, square))
-    )
+    label = "{capitalized(direction.name)}, {farm.place(square).title}:"
+    entries.push((label, contents(now, square)))
   }
 
   page.list(entries)

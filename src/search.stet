@@ -5,7 +5,7 @@ part search_proofs
 
 import ./farm { Farm }
 import ./morning { Action, Morning }
-import ./sketch { Ending, Rounds, Sketch }
+import ./sketch { BedtimeKey, Rounds, Sketch }
 import ./yard { Yard }
 
 // What's wrong with a way to play on: one for each turn that isn't a wait, and more than all of
@@ -28,16 +28,16 @@ pub type Search {
   pub readonly farm: Farm,
   rounds: Rounds,
   mornings: Map<Sketch, Cost> = Map(),
-  endings: Map<Ending, Cost> = Map(),
+  bedtimes: Map<BedtimeKey, Cost> = Map(),
 }
   claim @rounds.are_those_of(@farm)
   claim every now, cost in @mornings { costs_at_least(@farm, @rounds, now, cost) }
-  claim every ending, cost in @endings { cost == cost_of_bedtime(@farm, sketch.yard_for(ending)) }
+  claim every key, cost in @bedtimes { cost == cost_of_bedtime(@farm, sketch.yard_for(key)) }
 
 pub fn Search.new(farm: Farm) -> Search { Search { farm, rounds: Rounds.of(farm) } }
 
-// An action for each turn that's left, or none if nothing would win. Of equally good ways, it's the
-// one that waits first.
+// An action for each turn that's left, or none if nothing would win. Ties are settled by the order
+// of `morning.all_actions`.
 pub fn Search.best_actions(edit self, now: Morning) -> List<Action>? {
   claim identical(@farm, old @farm)
 
@@ -63,7 +63,9 @@ pub fn Search.best_actions(edit self, now: Morning) -> List<Action>? {
     // The sketch keeps in step with the real morning, and the way is on course to cost `least`.
     invariant if now.played(@farm, actions) is some(then) { at.stands_for(@farm, then) }
     invariant work(actions) + left == least and work(actions) <= at.turn
-    invariant if at.is_over() { left == cost_of_bedtime(@farm, sketch.yard_for(at.ending())) }
+    invariant if at.is_over() {
+      left == cost_of_bedtime(@farm, sketch.yard_for(at.bedtime_key()))
+    }
 
     (action, next) = @best_turn(at, left)
     proof plays_on_alike(@farm, @rounds, now, actions, at, action)
@@ -93,7 +95,8 @@ fn Search.best_turn(edit self, now: Sketch, least: Cost) -> (Action, Sketch) {
   claim identical(@farm, old @farm) and identical(@rounds, old @rounds)
   claim now.then(@rounds, result.0) == result.1 and cost_of_action(result.0) <= least
   claim if result.1.is_over() {
-    least == cost_of_action(result.0) + cost_of_bedtime(@farm, sketch.yard_for(result.1.ending()))
+    least
+      == cost_of_action(result.0) + cost_of_bedtime(@farm, sketch.yard_for(result.1.bedtime_key()))
   }
 
   for action in morning.all_actions {
@@ -108,14 +111,14 @@ inline fn Search.least_cost(edit self, now: Sketch) -> Cost {
   claim identical(@farm, old @farm) and identical(@rounds, old @rounds)
   claim costs_at_least(@farm, @rounds, now, result)
   claim if now.is_over() {
-    result == cost_of_bedtime(@farm, sketch.yard_for(now.ending()))
+    result == cost_of_bedtime(@farm, sketch.yard_for(now.bedtime_key()))
   }
 
   if not now.is_over() { return @least_cost_of_playing_on(now) }
-  ending = now.ending()
-  if @endings.get(ending) is some(known) { return known }
-  cost = cost_of_bedtime(@farm, sketch.yard_for(ending))
-  @endings[ending] = cost
+  key = now.bedtime_key()
+  if @bedtimes.get(key) is some(known) { return known }
+  cost = cost_of_bedtime(@farm, sketch.yard_for(key))
+  @bedtimes[key] = cost
   cost
 }
 

@@ -2,7 +2,7 @@ import random
 import ./fixtures { drawn, farm_won_on_the_hat }
 import ./grid { Direction }
 
-// How a win ranks, in the ticket's words. Less is better.
+// How a win ranks: the weathervane first, and then the fewest turns of work. Less is better.
 data Merit { is_off_the_weathervane: Bool, turns_of_work: Int }
 Merit is Ordered
 

@@ -6,7 +6,7 @@ spec fn costs_at_least(farm: Farm, rounds: Rounds, now: Sketch, cost: Int) -> Bo
   decreases 30 - now.turn
 
   if now.is_over() {
-    return cost <= cost_of_bedtime(farm, sketch.yard_for(now.ending()))
+    return cost <= cost_of_bedtime(farm, sketch.yard_for(now.bedtime_key()))
   }
 
   every action: Action {

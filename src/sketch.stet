@@ -179,21 +179,21 @@ pub inline fn Sketch.is_needless(self, action: Action) -> Bool {
 
 // All that bedtime depends on, as a key that's quick to look up. It's the square where the ladder
 // is up, followed by a digit in base nine each for Dr Pell and the hens.
-pub type Ending = u32
+pub type BedtimeKey = u32
 const no_ramp = 9
 
-pub inline fn Sketch.ending(self) -> Ending {
-  var ending: Ending = if @is_ladder_up and @ladder is some(spot) { spot } else { no_ramp }
+pub inline fn Sketch.bedtime_key(self) -> BedtimeKey {
+  var key: BedtimeKey = if @is_ladder_up and @ladder is some(spot) { spot } else { no_ramp }
   for who in [Creature.astronomer, :philippa, :prudence, :denise, :augusta, :maureen] {
-    ending = ending * grid.square_count + @spot(who)
+    key = key * grid.square_count + @spot(who)
   }
 
-  ending
+  key
 }
 
-// A yard whose hens go to bed as they do in that ending.
-pub fn yard_for(ending: Ending) -> Yard {
-  var walkers = [Walker { at: 0 }; cast.creature_count], rest = ending
+// A yard whose hens go to bed as they do in any morning with that key.
+pub fn yard_for(key: BedtimeKey) -> Yard {
+  var walkers = [Walker { at: 0 }; cast.creature_count], rest = key
   for who in [Creature.maureen, :augusta, :denise, :prudence, :philippa, :astronomer] {
     walkers[Int(who)].at = rest % grid.square_count
     rest /= grid.square_count

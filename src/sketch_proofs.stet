@@ -115,7 +115,7 @@ pub proof fn needless_ends_alike(rounds: Rounds, sketch: Sketch, action: Action)
     sketch.then(rounds, sketch.instead_of(action)) is some(other)
       and next.is_over()
       and other.is_over()
-      and next.ending() == other.ending()
+      and next.bedtime_key() == other.bedtime_key()
   }
 
   if action is :persuade(square) {
@@ -125,12 +125,12 @@ pub proof fn needless_ends_alike(rounds: Rounds, sketch: Sketch, action: Action)
   }
 }
 
-// Bedtime depends on nothing that an ending leaves out.
+// Bedtime depends on nothing that its key leaves out.
 pub proof fn ends_alike(farm: Farm, sketch: Sketch, now: Morning) {
   require sketch.stands_for(farm, now)
-  claim morning.ruler(farm, yard_for(sketch.ending())) == morning.ruler(farm, now.yard)
+  claim morning.ruler(farm, yard_for(sketch.bedtime_key())) == morning.ruler(farm, now.yard)
 
-  beds_alike(farm, yard_for(sketch.ending()), now.yard)
+  beds_alike(farm, yard_for(sketch.bedtime_key()), now.yard)
 }
 
 proof fn beds_alike(farm: Farm, one: Yard, other: Yard) {
