@@ -25,9 +25,16 @@ test "README's example wins farmyard 1" with scenarios {
     go to the yard
     lay a trail of corn to the barn
     """
+  new_order: List<Text> = [
+    "  1. Maureen   the weathervane, 30 feet",
+    "  2. Philippa  the tractor's cab, 7 feet",
+    "  3. Augusta   Dr Pell's hat, 6 feet",
+    "  4. Denise    the scarecrow, 5 feet",
+    "  5. Prudence  the milk churn, 3 feet",
+  ]
   with_tool(() => {
     run = run_command("1", input: commands)
-    expect run.exit_code == 0 and run.stdout.contains("1. Maureen   the weathervane, 30 feet")
+    expect run.exit_code == 0 and run.stdout.contains(new_order.join("\n"))
     expect run.stdout.contains("You have won.")
   })
 }
